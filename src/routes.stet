@@ -1,0 +1,76 @@
+// Solves the landing congruences: which throws can take a club from one slot to another.
+//
+// A throw from slot a to slot b lasts time(b) - time(a), modulo the length of a lap. The coach's
+// wish and the jugglers' limits leave one range of durations, and so one range of laps.
+import ./act { Act, Span, Target, Throw }
+
+pub data Route { landing: Size, fewest_laps: Size, most_laps: Size }
+
+// Returns the routes that the wishes and limits leave open from each slot.
+pub fn all(act: Act) -> List<List<Route>> {
+  List.filled_by(act.slot_count(), slot => from_slot(act, slot))
+}
+
+fn from_slot(act: Act, slot: Size) -> List<Route> {
+  var found = List<Route>()
+  for landing in 0..act.slot_count() {
+    if between(act, slot, landing) is some(route) { found.push(route) }
+  }
+
+  found
+}
+
+fn between(act: Act, slot: Size, landing: Size) -> Route? {
+  catcher = act.juggler_of(landing)
+  if not may_throw_to(act, slot, catcher) { return none }
+  span = durations(act, slot, catcher)
+  gap = act.time_of(landing) - act.time_of(slot)
+  fewest_laps = ((span.low else 0) - gap).ceil_div(act.lap_ticks())
+
+  // Each lap of a throw takes a club, so there's no use in more laps than clubs.
+  useful_laps = max(fewest_laps, act.clubs)
+  most_laps = if span.high is some(high) {
+    min((high - gap).floor_div(act.lap_ticks()), useful_laps)
+  } else {
+    useful_laps
+  }
+
+  if fewest_laps > most_laps { return none }
+  Route { landing, fewest_laps, most_laps }
+}
+
+fn may_throw_to(act: Act, slot: Size, catcher: Size) -> Bool {
+  thrower = act.juggler_of(slot)
+  is_wished = match act.wish(slot).target {
+    :anyone => true
+    :any_partner => catcher != thrower
+    :only(wished) => catcher == wished
+  }
+
+  if not is_wished { return false }
+  partners = act.jugglers[thrower].limits.partners else return true
+  catcher == thrower or partners.has(catcher)
+}
+
+// Returns the durations that a throw from this slot to this catcher may have.
+fn durations(act: Act, slot: Size, catcher: Size) -> Span {
+  thrower = act.juggler_of(slot)
+  limits = act.jugglers[thrower].limits
+  fixed = act.wish(slot).duration
+  wished = overlap(Span { low: fixed, high: fixed }, Span { high: limits.max })
+  if catcher == thrower {
+    // An empty hand has to be asked for, by the wish or by the low end of the limit.
+    span = overlap(wished, limits.selfs)
+    return Span { low: span.low else 1, high: span.high }
+  }
+
+  limited = overlap(limits.passes, act.jugglers[catcher].limits.catches)
+  overlap(overlap(wished, limited), Span { low: 1 })
+}
+
+fn overlap(a: Span, b: Span) -> Span {
+  Span {
+    low: if a.low is some(x) and b.low is some(y) { max(x, y) } else { a.low else b.low },
+    high: if a.high is some(x) and b.high is some(y) { min(x, y) } else { a.high else b.high },
+  }
+}
