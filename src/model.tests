@@ -1,0 +1,109 @@
+// Small acts, and a slow way to complete them that's written from the spec's words alone.
+import random
+import ./act { Act, Juggler, Limits, Span, Target, Ticks, Wish }
+
+// A throw as a performer knows it.
+pub data Toss { catcher: Int, duration: Int }
+
+// Returns an act of up to six slots, with any mix of offsets, wishes and limits.
+pub fn small_act(seed: u32) -> Act {
+  var rng = random.new(seed)
+  count = rng.between(1, 3)
+  period = rng.between(1, min(6 / count, 4))
+  ticks = rng.between(1, 3)
+  var jugglers = List<Juggler>()
+  for index in 0..count {
+    limits = Limits {
+      max: maybe_ticks(edit rng, 0.5, 2 * ticks, 6 * ticks),
+      selfs: some_span(edit rng, ticks),
+      passes: some_span(edit rng, ticks),
+      catches: some_span(edit rng, ticks),
+      partners: if rng.chance(0.2) { [rng.below(count)] } else { none },
+    }
+
+    var wishes = List<Wish>()
+    for _ in 0..period {
+      target: Target = match rng.below(8) {
+        0 => :any_partner
+        1 => :only(rng.below(count))
+        else => :anyone
+      }
+
+      wishes.push(Wish { duration: maybe_ticks(edit rng, 0.2, 0, 4 * ticks), target })
+    }
+
+    jugglers.push(Juggler { name: "J{index}", offset: rng.below(ticks), limits, wishes })
+  }
+
+  Act { clubs: rng.between(1, min(3 * count, 5)), ticks_per_beat: ticks, period, jugglers }
+}
+
+fn maybe_ticks(edit rng: random.Rng, chance: F64, low: Int, high: Int) -> Ticks? {
+  if rng.chance(chance) { rng.between(low, high) } else { none }
+}
+
+fn some_span(edit rng: random.Rng, ticks: Int) -> Span {
+  low = maybe_ticks(edit rng, 0.3, 0, 2 * ticks)
+  Span { low, high: maybe_ticks(edit rng, 0.3, 2 * ticks, 5 * ticks) }
+}
+
+// Tries every duration and catcher in every slot. A completion lists its tosses beat by beat.
+pub fn completions(act: Act) -> List<List<Toss>> {
+  var found = List<List<Toss>>(), tosses = List<Toss>(), arrivals = List<(Int, Int)>()
+  fill(act, act.clubs * act.period * act.ticks_per_beat, edit tosses, edit arrivals, edit found)
+  found
+}
+
+fn fill(
+  act: Act,
+  total_left: Int,
+  edit tosses: List<Toss>,
+  edit arrivals: List<(Int, Int)>,
+  edit found: List<List<Toss>>,
+) {
+  thrower = tosses.size % act.jugglers.size
+  beat = tosses.size / act.jugglers.size
+  if beat == act.period {
+    if total_left == 0 { found.push(tosses) }
+    return
+  }
+
+  thrown_at = act.jugglers[thrower].offset + beat * act.ticks_per_beat
+  for duration in 0..=total_left {
+    for catcher, juggler in act.jugglers {
+      since_first_beat = thrown_at + duration - juggler.offset
+      if since_first_beat % act.ticks_per_beat != 0 { continue }
+      arrival = (Int(catcher), since_first_beat / act.ticks_per_beat % act.period)
+      toss = Toss { catcher, duration }
+      if arrivals.has(arrival) or not is_acceptable(act, thrower, beat, toss) { continue }
+      tosses.push(toss)
+      arrivals.push(arrival)
+      fill(act, total_left - duration, edit tosses, edit arrivals, edit found)
+      _ = tosses.pop()
+      _ = arrivals.pop()
+    }
+  }
+}
+
+fn is_acceptable(act: Act, thrower: Int, beat: Int, toss: Toss) -> Bool {
+  wish = act.jugglers[thrower].wishes[beat]
+  limits = act.jugglers[thrower].limits
+  if wish.duration is some(fixed) and fixed != toss.duration { return false }
+  if wish.target is :only(catcher) and catcher != toss.catcher { return false }
+  if limits.max is some(highest) and toss.duration > highest { return false }
+  if toss.catcher == thrower {
+    may_be_empty = wish.duration == 0 or limits.selfs.low == 0
+    return wish.target is not :any_partner
+      and is_inside(limits.selfs, toss.duration)
+      and (toss.duration > 0 or may_be_empty)
+  }
+
+  if limits.partners is some(partners) and not partners.has(toss.catcher) { return false }
+  toss.duration > 0
+    and is_inside(limits.passes, toss.duration)
+    and is_inside(act.jugglers[toss.catcher].limits.catches, toss.duration)
+}
+
+fn is_inside(span: Span, duration: Int) -> Bool {
+  (span.low else duration) <= duration <= (span.high else duration)
+}

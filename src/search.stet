@@ -1,0 +1,115 @@
+// Lists an act's completions one at a time, by choosing a throw for each slot and backtracking.
+//
+// The durations of a pattern add up to clubs * lap length. Since each slot is landed on once, the
+// gaps between slots cancel out of that sum, which leaves that the laps add up to the clubs.
+import ./act { Act, Throw }
+import ./routes { Route }
+
+pub type Search {
+  act: Act,
+  routes: List<List<Route>>,
+  throws: List<Throw>,   // the choices so far, for the first slots
+  is_taken: List<Bool>,  // for each slot, whether one of those lands on it
+  laps_left: Int,
+  blank_ticks: Int,  // what the durations that are still to be chosen have to add up to
+  blanks_left: Int,
+  is_finished: Bool = false,
+}
+
+pub fn Search.new(act: Act) -> Search {
+  var blank_ticks = act.clubs * act.lap_ticks(), blanks_left = 0
+  for slot in 0..act.slot_count() {
+    if act.wish(slot).duration is some(fixed) { blank_ticks -= fixed } else { blanks_left += 1 }
+  }
+
+  Search {
+    act,
+    routes: routes.all(act),
+    throws: [],
+    is_taken: List.filled(act.slot_count(), false),
+    laps_left: act.clubs,
+    blank_ticks,
+    blanks_left,
+  }
+}
+
+// Returns a throw for each slot, or none once every completion has been returned.
+pub fn Search.next(edit self) -> List<Throw>? {
+  if @is_finished { return none }
+  var rejected = @take_back()  // This resumes after the previous completion, if there was one.
+  loop {
+    if @choice_after(rejected) is some(throw) {
+      @choose(throw)
+      if @throws.size == @act.slot_count() and @laps_left == 0 { return @throws }
+      rejected = if @throws.size < @act.slot_count() { none } else { @take_back() }
+    } else {
+      rejected = @take_back()
+      if rejected is none { break }
+    }
+  }
+
+  @is_finished = true
+  none
+}
+
+fn Search.choose(edit self, throw: Throw) {
+  slot = @throws.size
+  @throws.push(throw)
+  @is_taken[throw.landing] = true
+  @laps_left -= throw.laps
+  if @act.wish(slot).duration is none {
+    @blank_ticks -= @act.duration(slot, throw)
+    @blanks_left -= 1
+  }
+}
+
+// Undoes the latest choice, and returns it.
+fn Search.take_back(edit self) -> Throw? {
+  throw = try @throws.pop()
+  slot = @throws.size
+  @is_taken[throw.landing] = false
+  @laps_left += throw.laps
+  if @act.wish(slot).duration is none {
+    @blank_ticks += @act.duration(slot, throw)
+    @blanks_left += 1
+  }
+
+  throw
+}
+
+// Orders a slot's throws, with no ties: nearest to the aim, then lower, then a self before a pass.
+type Rank = (Int, Int, Bool, Int)
+
+fn rank(act: Act, slot: Size, throw: Throw, aim: Int) -> Rank {
+  duration = act.duration(slot, throw)
+  is_pass = act.juggler_of(throw.landing) != act.juggler_of(slot)
+  ((duration - aim).abs(), duration, is_pass, throw.landing)
+}
+
+// Returns the next slot's best throw of those that rank after the rejected one. Aiming at the
+// average of what's left keeps the first completions even, with no towering throw at the end.
+fn Search.choice_after(self, rejected: Throw?) -> Throw? {
+  slot = @throws.size
+  aim = if @blanks_left > 0 { @blank_ticks / @blanks_left } else { 0 }
+  floor = rejected.map(throw => rank(@act, slot, throw, aim))
+  distance = if floor is some(passed) { passed.0 } else { 0 }
+  var best: (Rank, Throw)? = none
+  for route in @routes[slot] {
+    most_laps = min(route.most_laps, @laps_left)
+    if @is_taken[route.landing] or route.fewest_laps > most_laps { continue }
+
+    // A route's next throw is one of the two just outside that distance, on either side of the aim.
+    gap = @act.duration(slot, Throw { landing: route.landing, laps: 0 })
+    below = (aim - distance - gap).floor_div(@act.lap_ticks())
+    above = (aim + distance - gap).ceil_div(@act.lap_ticks())
+    for laps in [below - 1, below, above, above + 1] {
+      throw = Throw { landing: route.landing, laps: laps.clamp(route.fewest_laps, most_laps) }
+      place = rank(@act, slot, throw, aim)
+      if floor is some(passed) and place <= passed { continue }
+      if best is some((leader, _)) and leader <= place { continue }
+      best = (place, throw)
+    }
+  }
+
+  best.map(((_, throw)) => throw)
+}

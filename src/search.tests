@@ -1,0 +1,46 @@
+import ./act { Juggler, Limits, Wish }
+import ./model { Toss }
+
+fn all_completions(act: Act) -> List<List<Toss>> {
+  var search = Search.new(act), found = List<List<Toss>>()
+  while search.next() is some(throws) {
+    found.push(List.filled_by(throws.size, slot => Toss {
+      catcher: act.juggler_of(throws[slot].landing),
+      duration: act.duration(slot, throws[slot]),
+    }))
+  }
+
+  expect search.next() is none
+  found
+}
+
+fn solo_patterns(clubs: Int, highest: Int, wishes: List<Wish>) -> List<Text> {
+  jugglers: List<Juggler> = [Juggler { name: "Ann", limits: Limits { max: highest }, wishes }]
+  all_completions(Act { clubs, ticks_per_beat: 1, period: wishes.size, jugglers })
+    .map(tosses => tosses.map(toss => "{toss.duration}").join(""))
+}
+
+test "finds the well-known siteswaps, the most even first" {
+  expect solo_patterns(3, 5, [Wish { duration: 5 }, Wish {}, Wish {}]) == ["522", "531"]
+  expect solo_patterns(3, 5, [Wish {}, Wish {}]) == ["33", "24", "42", "15", "51"]
+  expect solo_patterns(4, 9, [Wish { duration: 4 }, Wish { duration: 3 }]).is_empty()
+}
+
+fn in_order(patterns: List<List<Toss>>) -> List<List<(Int, Int)>> {
+  patterns.map(tosses => tosses.map(toss => (toss.catcher, toss.duration))).sorted()
+}
+
+test "lists each completion that the model finds, once" (seed: u32) {
+  act = model.small_act(seed)
+  expect in_order(all_completions(act)) == in_order(model.completions(act))
+}
+
+test "many of the small acts have completions, and many have none" {
+  var count = 0
+  for seed in 0..200 {
+    var search = Search.new(model.small_act(u32(seed)))
+    if search.next() is not none { count += 1 }
+  }
+
+  expect 50 <= count <= 150
+}
