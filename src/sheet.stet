@@ -1,0 +1,215 @@
+// Reads the coach's sheet, whose format README.md describes.
+import ./act { Act, Count, Juggler, Limits, Span, Target, Ticks, Wish, max_count }
+import ./beats
+
+pub data Mistake { line: Int?, message: Text }
+
+type Keyword = clubs | juggler | offset | max | selfs | passes | catches | partners | throws
+
+type Line { number: Int, keyword: Keyword, values: List<Str> }
+
+// A `juggler` line, and the lines below it.
+type Section { heading: Line, lines: List<Line> }
+
+// What it takes to understand any one line.
+type Context { names: List<Str>, ticks_per_beat: Count }
+
+pub fn parse(text: Str) -> Act {
+  lines = split_lines(text)
+  clubs = read_clubs(lines)
+  sections = group_by_juggler(lines)
+  context = Context { names: read_names(sections), ticks_per_beat: common_denominator(lines) }
+  var jugglers = List<Juggler>()
+  for index, section in sections {
+    juggler = context.juggler(section, index)
+    if jugglers.first() is some(first) and first.wishes.size != juggler.wishes.size {
+      fail section.heading.mistake(
+        "{juggler.name} has {juggler.wishes.size.with_noun("throw", "throws")}, "
+          + "but {first.name} has {first.wishes.size}"
+      )
+    }
+
+    jugglers.push(juggler)
+  }
+
+  period = jugglers.first()?.wishes.size else fail whole_sheet("there's no `juggler` line")
+  if period * jugglers.size > max_count { fail whole_sheet("there are more than 1,000,000 throws") }
+  Act { clubs, ticks_per_beat: context.ticks_per_beat, period, jugglers }
+}
+
+fn whole_sheet(message: Str) -> Mistake { Mistake { line: none, message } }
+fn Line.mistake(self, message: Str) -> Mistake { Mistake { line: @number, message } }
+
+fn Line.only_value(self) -> Str {
+  [value] = @values else fail @mistake("`{@keyword.name}` takes one value, with no spaces in it")
+  value
+}
+
+fn split_lines(text: Str) -> List<Line> {
+  var lines = List<Line>()
+  for index, line in text.trim_prefix("\u{feff}").lines() {
+    words = line.cut('#').0.words().list()
+    first = words.first() else continue
+    keyword = Keyword.from_name(first) else {
+      known = Keyword.all.map(each => each.name).join(", ")
+      fail Mistake { line: index + 1, message: "`{first}` isn't one of {known}" }
+    }
+
+    lines.push(Line { number: index + 1, keyword, values: copy words[1..] })
+  }
+
+  lines
+}
+
+fn read_clubs(lines: [Line]) -> Count {
+  given = lines.filter(line => line.keyword is :clubs)
+  line = given.first() else fail whole_sheet("there's no `clubs` line")
+  if given.get(1) is some(second) { fail second.mistake("`clubs` is given twice") }
+  if line.only_value().to_int() is some(number) and Count.of(number) is some(clubs) { return clubs }
+  fail line.mistake("`clubs` takes a whole number from 1 to 1,000,000")
+}
+
+fn group_by_juggler(lines: [Line]) -> List<Section> {
+  var sections = List<Section>()
+  for line in lines {
+    if line.keyword is :clubs { continue }
+    if line.keyword is :juggler {
+      sections.push(Section { heading: line, lines: [] })
+      continue
+    }
+
+    word = line.keyword.name
+    edit section = sections.last() else fail line.mistake("`{word}` belongs below a `juggler` line")
+    if section.lines.any(earlier => earlier.keyword == line.keyword) {
+      fail line.mistake("`{word}` is given twice for one juggler")
+    }
+
+    section.lines.push(line)
+  }
+
+  sections
+}
+
+fn read_names(sections: [Section]) -> List<Str> {
+  var names = List<Str>()
+  for section in sections {
+    name = section.heading.only_value()
+    if name.chars.any(c => c.is_unsafe_to_print()) {
+      fail section.heading.mistake("a name can't have control characters in it")
+    }
+
+    if names.has(name) {
+      fail section.heading.mistake("there are two jugglers called {name}")
+    }
+
+    names.push(name)
+  }
+
+  names
+}
+
+// Splits a throw such as `3.5>Ben` or `?p` into its duration and what's said of its catcher.
+fn Line.split_throw(self, word: Str) -> (Str, Str) {
+  at = word.bytes.find_where(byte => byte is '>' | 'p' | 's') else word.size
+  if at == 0 { fail @not_a_throw(word) }
+  (word[..at], word[at..])
+}
+
+fn Line.not_a_throw(self, word: Str) -> Mistake {
+  @mistake("`{word}` isn't a throw such as 3, 3p, 3>Ben, ?, ?s, ?p or ?>Ben")
+}
+
+// Returns the text of each number of beats on the line.
+fn Line.numbers(self) -> List<Str> {
+  match @keyword {
+    :offset | :max => @values
+    :selfs | :passes | :catches =>
+      @values.flat_map(span => span.split_text("..").filter(end => end != ""))
+    :throws => @values.map(word => @split_throw(word).0).filter(duration => duration != "?")
+    :clubs | :juggler | :partners => []
+  }
+}
+
+fn Line.beats(self, number: Str) -> beats.Beats {
+  beats.parse(number) catch problem { fail @mistake("`{number}` {problem.text}") }
+}
+
+fn common_denominator(lines: [Line]) -> Count {
+  var common: Count = 1
+  for line in lines {
+    for number in line.numbers() {
+      denominator = line.beats(number).denominator
+      common = Count.of(common / common.gcd(denominator) * denominator) else fail line.mistake(
+        "with `{number}`, the fractions divide a beat into more than 1,000,000 parts"
+      )
+    }
+  }
+
+  common
+}
+
+fn Context.juggler(self, section: Section, index: Size) -> Juggler {
+  var juggler = Juggler { name: @names[index], wishes: [] }
+  for line in section.lines {
+    match line.keyword {
+      :offset => juggler.offset = @offset(line)
+      :max => juggler.limits.max = @ticks(line, line.only_value())
+      :selfs => juggler.limits.selfs = @span(line)
+      :passes => juggler.limits.passes = @span(line)
+      :catches => juggler.limits.catches = @span(line)
+      :partners => juggler.limits.partners = line.values.map(name => @find(line, name))
+      :throws => juggler.wishes = line.values.map(word => @wish(line, word, index))
+      :clubs | :juggler => panic("a section doesn't hold these lines")
+    }
+  }
+
+  if juggler.wishes.is_empty() {
+    fail section.heading.mistake("{juggler.name} has no `throws`")
+  }
+
+  juggler
+}
+
+fn Context.ticks(self, line: Line, number: Str) -> Ticks {
+  line.beats(number).in_ticks(@ticks_per_beat)
+}
+
+fn Context.find(self, line: Line, name: Str) -> Size {
+  @names.find(name) else fail line.mistake("there's no juggler called `{name}`")
+}
+
+fn Context.offset(self, line: Line) -> Ticks {
+  offset = @ticks(line, line.only_value())
+  if offset >= @ticks_per_beat {
+    fail line.mistake(
+      "an offset is less than one beat; for whole beats, rotate the juggler's throws"
+    )
+  }
+
+  offset
+}
+
+// Reads `2..4`, `2..`, `..4` or `3`.
+fn Context.span(self, line: Line) -> Span {
+  text = line.only_value()
+  ends = text.split_text("..")
+  if ends.size > 2 { fail line.mistake("`{text}` isn't a range such as 2..4") }
+  (first, last) = (ends[0], ends[ends.size - 1])
+  low: Ticks? = if first == "" { none } else { @ticks(line, first) }
+  high: Ticks? = if last == "" { none } else { @ticks(line, last) }
+  if low is some(a) and high is some(b) and a > b { fail line.mistake("`{text}` runs backward") }
+  Span { low, high }
+}
+
+fn Context.wish(self, line: Line, word: Str, thrower: Size) -> Wish {
+  (number, suffix) = line.split_throw(word)
+  duration: Ticks? = if number == "?" { none } else { @ticks(line, number) }
+  target: Target = match suffix {
+    "" if duration is none => :anyone
+    "" | "s" => :only(thrower)
+    "p" => :any_partner
+    else => :only(@find(line, suffix.strip_prefix(">") else fail line.not_a_throw(word)))
+  }
+
+  Wish { duration, target }
+}

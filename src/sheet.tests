@@ -1,0 +1,94 @@
+const full_sheet = """
+  clubs 7  # the trailing comment
+
+  juggler Ann
+    max 5
+    selfs 2..4
+    partners Zoë
+    throws 3+1/3>Zoë ? 3 ?s
+  juggler Zoë
+    offset 1/3
+    passes 2.5..
+    catches ..4
+    selfs 3
+    throws ?p ?>Ann 11/3p 0
+  """
+
+test "reads every part of a sheet, in sixths of a beat" {
+  ann = Juggler {
+    name: "Ann",
+    limits: Limits { max: 30, selfs: Span { low: 12, high: 24 }, partners: [1] },
+    wishes: [
+      Wish { duration: 20, target: :only(1) },
+      Wish {},
+      Wish { duration: 18, target: :only(0) },
+      Wish { target: :only(0) },
+    ],
+  }
+
+  zoe = Juggler {
+    name: "Zoë",
+    offset: 2,
+    limits: Limits {
+      selfs: Span { low: 18, high: 18 },
+      passes: Span { low: 15 },
+      catches: Span { high: 24 },
+    },
+    wishes: [
+      Wish { target: :any_partner },
+      Wish { target: :only(0) },
+      Wish { duration: 22, target: :any_partner },
+      Wish { duration: 0, target: :only(1) },
+    ],
+  }
+
+  expect parse(full_sheet) == Act { clubs: 7, ticks_per_beat: 6, period: 4, jugglers: [ann, zoe] }
+  expect parse("\u{feff}" + full_sheet.replace("\n", "\r\n")) == parse(full_sheet)
+}
+
+// Takes a sheet with `;` between its lines.
+fn complaint(sheet: Str) -> Text {
+  _ = parse(sheet.replace(";", "\n")) catch mistake {
+    return if mistake.line is some(line) { "{line}: {mistake.message}" } else { mistake.message }
+  }
+
+  "none"
+}
+
+test "says what's wrong with the sheet's outline" {
+  expect complaint("") == "there's no `clubs` line"
+  expect complaint("clubs 3") == "there's no `juggler` line"
+  expect complaint("clubs 3;clubs 4") == "2: `clubs` is given twice"
+  expect complaint("clubs {each("0", "2.5", "1000001")}")
+    == "1: `clubs` takes a whole number from 1 to 1,000,000"
+  expect complaint("club 3").starts_with("1: `club` isn't one of clubs, juggler, ")
+  expect complaint("clubs 3;max 4") == "2: `max` belongs below a `juggler` line"
+  expect complaint("clubs 3;juggler A B") == "2: `juggler` takes one value, with no spaces in it"
+  expect complaint("clubs 3;juggler A\u{1b}") == "2: a name can't have control characters in it"
+  expect complaint("clubs 3;juggler A;juggler A") == "3: there are two jugglers called A"
+  expect complaint("clubs 3;juggler A;throws") == "2: A has no `throws`"
+  expect complaint("clubs 3;juggler A;throws ? ?;juggler B;throws ?")
+    == "4: B has 1 throw, but A has 2"
+}
+
+fn complaint_about(lines: Str) -> Text { complaint("clubs 3;juggler A;{lines}") }
+
+test "says what's wrong with a juggler's line" {
+  expect complaint_about("max 4;max 5") == "4: `max` is given twice for one juggler"
+  expect complaint_about("max -4") == "3: `-4` isn't a number such as 3, 3.5, 1/3 or 3+1/3"
+  expect complaint_about("offset 1").starts_with("3: an offset is less than one beat")
+  expect complaint_about("selfs 4..2") == "3: `4..2` runs backward"
+  expect complaint_about("selfs 1..2..3") == "3: `1..2..3` isn't a range such as 2..4"
+  expect complaint_about(each("partners B", "throws 3>B")) == "3: there's no juggler called `B`"
+  expect complaint_about(each("throws 3px", "throws p", "throws >A", "throws self"))
+    .ends_with("` isn't a throw such as 3, 3p, 3>Ben, ?, ?s, ?p or ?>Ben")
+  expect complaint_about("offset 1/1009;max 1/1013")
+    == "4: with `1/1013`, the fractions divide a beat into more than 1,000,000 parts"
+}
+
+test "a damaged sheet is read or refused, with no panic" (position: u16, new_text: Text, cut: u8) {
+  var damaged = copy full_sheet.bytes
+  at = Int(position) % damaged.size
+  damaged = concat([damaged[..at], new_text, damaged[min(at + cut % 8, damaged.size)..]])
+  _ = complaint(damaged.utf8_lossy())
+}
