@@ -26,7 +26,20 @@ pub type Target = anyone | any_partner | only(Size)
 // What the coach wrote in one slot. The default is a complete blank.
 pub data Wish { duration: Ticks? = none, target: Target = :anyone }
 
-pub data Juggler { name: Text, offset: Ticks = 0, limits: Limits = Limits {}, wishes: List<Wish> }
+pub type Hand = right | left
+
+pub data Juggler {
+  name: Text,
+  offset: Ticks = 0,
+  first_hand: Hand = :right,
+  limits: Limits = Limits {},
+  wishes: List<Wish>,
+}
+
+// The hands take turns, from one lap into the next.
+pub fn Juggler.hand(self, beat: Size) -> Hand {
+  if (beat % 2 == 0) == (@first_hand is :right) { :right } else { :left }
+}
 
 pub data Act { clubs: Count, ticks_per_beat: Count, period: Count, jugglers: List<Juggler> }
   where 1 <= jugglers.size <= max_count and every juggler in jugglers {

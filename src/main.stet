@@ -20,6 +20,7 @@ import ./sheet
 data Options {
   file: cli.File?,
   count: Wanted = 3,  // how many completions to print
+  brief: Bool,        // leave out the starting clubs and the instructions
   all: Bool,          // print every completion
 }
 
@@ -54,6 +55,7 @@ fn run(options: Options) {
 
     printed += 1
     print("Completion {printed}\n{report.pattern(act, throws)}\n")
+    if not options.brief { print(report.instructions(act, throws)) }
   }
 
   if printed == 0 {

@@ -24,6 +24,30 @@ test "completes a pattern for jugglers who are half a beat apart" with scenarios
       Ann  4.5>Ben  3        3
       Ben  3        4.5>Ann  3
 
+      Ann starts with 4 clubs
+        right hand  club 1 for beat 1, club 3 for beat 3
+        left hand   club 2 for beat 2, club 4 for beat 4
+      and repeats
+        beat  hand   club from  throw
+        1     right  Ben        pass 4.5 to Ben's right hand
+        2     left   Ann        self 3 to your right hand
+        3     right  Ann        self 3 to your left hand
+        4     left   Ben        pass 4.5 to Ben's left hand
+        5     right  Ann        self 3 to your left hand
+        6     left   Ann        self 3 to your right hand
+
+      Ben starts with 3 clubs
+        right hand  club 5 for beat 1.5, club 7 for beat 3.5
+        left hand   club 6 for beat 2.5
+      and repeats
+        beat  hand   club from  throw
+        1.5   right  Ben        self 3 to your left hand
+        2.5   left   Ann        pass 4.5 to Ann's right hand
+        3.5   right  Ben        self 3 to your left hand
+        4.5   left   Ben        self 3 to your right hand
+        5.5   right  Ann        pass 4.5 to Ann's left hand
+        6.5   left   Ben        self 3 to your right hand
+
     That is the only completion.
 
     """
@@ -37,10 +61,11 @@ test "completes a pattern for jugglers who are half a beat apart" with scenarios
 test "prints as many completions as were asked for, and says if there are more" with scenarios {
   more = "There are more completions. To see them, use --count or --all.\n"
   with_tool(() => {
-    expect run_command("solo -n 1").stdout == "Completion 1\n  Ann  3  3\n\n{more}"
-    expect run_command("solo").stdout.ends_with("Completion 3\n  Ann  4  2\n\n{more}")
-    expect run_command("solo --all").stdout.ends_with("5  1\n\nThose are all 5 completions.\n")
-    expect run_command("solo -n 5") == run_command("solo --all")
+    expect run_command("solo --brief -n 1").stdout == "Completion 1\n  Ann  3  3\n\n{more}"
+    expect run_command("solo --brief").stdout.ends_with("Completion 3\n  Ann  4  2\n\n{more}")
+    expect run_command("solo --brief --all").stdout
+      .ends_with("5  1\n\nThose are all 5 completions.\n")
+    expect run_command("solo --brief -n 5") == run_command("solo --brief --all")
   })
 }
 

@@ -1,6 +1,6 @@
 // Small acts, and a slow way to complete them that's written from the spec's words alone.
 import random
-import ./act { Act, Juggler, Limits, Span, Target, Ticks, Wish }
+import ./act { Act, Hand, Juggler, Limits, Span, Target, Ticks, Wish }
 
 // A throw as a performer knows it.
 pub data Toss { catcher: Int, duration: Int }
@@ -32,7 +32,14 @@ pub fn small_act(seed: u32) -> Act {
       wishes.push(Wish { duration: maybe_ticks(edit rng, 0.2, 0, 4 * ticks), target })
     }
 
-    jugglers.push(Juggler { name: "J{index}", offset: rng.below(ticks), limits, wishes })
+    first_hand = Hand.all[rng.below(2)]
+    jugglers.push(Juggler {
+      name: "J{index}",
+      offset: rng.below(ticks),
+      first_hand,
+      limits,
+      wishes,
+    })
   }
 
   Act { clubs: rng.between(1, min(3 * count, 5)), ticks_per_beat: ticks, period, jugglers }

@@ -1,10 +1,10 @@
 // Reads the coach's sheet, whose format README.md describes.
-import ./act { Act, Count, Juggler, Limits, Span, Target, Ticks, Wish, max_count }
+import ./act { Act, Count, Hand, Juggler, Limits, Span, Target, Ticks, Wish, max_count }
 import ./beats
 
 pub data Mistake { line: Int?, message: Text }
 
-type Keyword = clubs | juggler | offset | max | selfs | passes | catches | partners | throws
+type Keyword = clubs | juggler | offset | hand | max | selfs | passes | catches | partners | throws
 
 type Line { number: Int, keyword: Keyword, values: List<Str> }
 
@@ -43,6 +43,10 @@ fn Line.mistake(self, message: Str) -> Mistake { Mistake { line: @number, messag
 fn Line.only_value(self) -> Str {
   [value] = @values else fail @mistake("`{@keyword.name}` takes one value, with no spaces in it")
   value
+}
+
+fn Line.hand(self) -> Hand {
+  Hand.from_name(@only_value()) else fail @mistake("`hand` is `right` or `left`")
 }
 
 fn split_lines(text: Str) -> List<Line> {
@@ -126,7 +130,7 @@ fn Line.numbers(self) -> List<Str> {
     :selfs | :passes | :catches =>
       @values.flat_map(span => span.split_text("..").filter(end => end != ""))
     :throws => @values.map(word => @split_throw(word).0).filter(duration => duration != "?")
-    :clubs | :juggler | :partners => []
+    :clubs | :juggler | :hand | :partners => []
   }
 }
 
@@ -153,6 +157,7 @@ fn Context.juggler(self, section: Section, index: Size) -> Juggler {
   for line in section.lines {
     match line.keyword {
       :offset => juggler.offset = @offset(line)
+      :hand => juggler.first_hand = line.hand()
       :max => juggler.limits.max = @ticks(line, line.only_value())
       :selfs => juggler.limits.selfs = @span(line)
       :passes => juggler.limits.passes = @span(line)

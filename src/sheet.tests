@@ -8,6 +8,7 @@ const full_sheet = """
     throws 3+1/3>Zoë ? 3 ?s
   juggler Zoë
     offset 1/3
+    hand left
     passes 2.5..
     catches ..4
     selfs 3
@@ -29,6 +30,7 @@ test "reads every part of a sheet, in sixths of a beat" {
   zoe = Juggler {
     name: "Zoë",
     offset: 2,
+    first_hand: :left,
     limits: Limits {
       selfs: Span { low: 18, high: 18 },
       passes: Span { low: 15 },
@@ -77,6 +79,7 @@ test "says what's wrong with a juggler's line" {
   expect complaint_about("max 4;max 5") == "4: `max` is given twice for one juggler"
   expect complaint_about("max -4") == "3: `-4` isn't a number such as 3, 3.5, 1/3 or 3+1/3"
   expect complaint_about("offset 1").starts_with("3: an offset is less than one beat")
+  expect complaint_about("hand both") == "3: `hand` is `right` or `left`"
   expect complaint_about("selfs 4..2") == "3: `4..2` runs backward"
   expect complaint_about("selfs 1..2..3") == "3: `1..2..3` isn't a range such as 2..4"
   expect complaint_about(each("partners B", "throws 3>B")) == "3: there's no juggler called `B`"
