@@ -3,11 +3,13 @@
 // The durations of a pattern add up to clubs * lap length. Since each slot is landed on once, the
 // gaps between slots cancel out of that sum, which leaves that the laps add up to the clubs.
 import ./act { Act, Throw }
+import ./lookahead { Lookahead }
 import ./routes { Route }
 
 pub type Search {
   act: Act,
   routes: List<List<Route>>,
+  lookahead: Lookahead,
   throws: List<Throw>,   // the choices so far, for the first slots
   is_taken: List<Bool>,  // for each slot, whether one of those lands on it
   laps_left: Int,
@@ -22,9 +24,11 @@ pub fn Search.new(act: Act) -> Search {
     if act.wish(slot).duration is some(fixed) { blank_ticks -= fixed } else { blanks_left += 1 }
   }
 
+  open_routes = routes.all(act)
   Search {
     act,
-    routes: routes.all(act),
+    lookahead: Lookahead.new(open_routes),
+    routes: open_routes,
     throws: [],
     is_taken: List.filled(act.slot_count(), false),
     laps_left: act.clubs,
@@ -41,7 +45,8 @@ pub fn Search.next(edit self) -> List<Throw>? {
     if @choice_after(rejected) is some(throw) {
       @choose(throw)
       if @throws.size == @act.slot_count() and @laps_left == 0 { return @throws }
-      rejected = if @throws.size < @act.slot_count() { none } else { @take_back() }
+      may_go_on = @throws.size < @act.slot_count() and @lookahead.may_take(@laps_left)
+      rejected = if may_go_on { none } else { @take_back() }
     } else {
       rejected = @take_back()
       if rejected is none { break }
@@ -56,6 +61,7 @@ fn Search.choose(edit self, throw: Throw) {
   slot = @throws.size
   @throws.push(throw)
   @is_taken[throw.landing] = true
+  @lookahead.choose(slot, throw.landing)
   @laps_left -= throw.laps
   if @act.wish(slot).duration is none {
     @blank_ticks -= @act.duration(slot, throw)
@@ -68,6 +74,7 @@ fn Search.take_back(edit self) -> Throw? {
   throw = try @throws.pop()
   slot = @throws.size
   @is_taken[throw.landing] = false
+  @lookahead.take_back(slot, throw.landing)
   @laps_left += throw.laps
   if @act.wish(slot).duration is none {
     @blank_ticks += @act.duration(slot, throw)

@@ -1,5 +1,6 @@
 import ./act { Juggler, Limits, Wish }
 import ./model { Toss }
+import ./sheet
 
 fn all_completions(act: Act) -> List<List<Toss>> {
   var search = Search.new(act), found = List<List<Toss>>()
@@ -43,4 +44,20 @@ test "many of the small acts have completions, and many have none" {
   }
 
   expect 50 <= count <= 150
+}
+
+// Says whether a troupe whose members all have the same limits can fill a pattern of blanks.
+fn can_fill(clubs: Int, jugglers: Int, period: Int, limits: Str) -> Bool {
+  var text = "clubs {clubs}"
+  for index in 0..jugglers {
+    text.add(";juggler J{index};{limits};throws{" ?".repeat(period)}")
+  }
+
+  var search = Search.new(sheet.parse(text.replace(";", "\n")))
+  search.next() is not none
+}
+
+test "sees at once that a large act has too few or too many clubs" {
+  expect can_fill(each(8, 13, 16), 4, 20, "selfs 2..4;passes 3..4")
+  expect not can_fill(each(7, 17), 4, 20, "selfs 2..4;passes 3..4")
 }
