@@ -10,10 +10,10 @@ pub type Assignment {
   by_row: List<List<Edge>>,
   by_column: List<List<Edge>>,
   prices: List<Int>,
-  held: List<Edge?>,     // for each row
-  holders: List<Size?>,  // for each column
+  pub readonly held: List<Edge?>,  // for each row
+  holders: List<Size?>,            // for each column
   is_row_open: List<Bool>,
-  is_column_open: List<Bool>,
+  pub readonly is_column_open: List<Bool>,
 }
 
 // There are as many columns as rows.

@@ -45,7 +45,7 @@ pub fn Search.next(edit self) -> List<Throw>? {
     if @choice_after(rejected) is some(throw) {
       @choose(throw)
       if @throws.size == @act.slot_count() and @laps_left == 0 { return @throws }
-      may_go_on = @throws.size < @act.slot_count() and @lookahead.may_take(@laps_left)
+      may_go_on = @throws.size < @act.slot_count() and @lookahead.may_take(@routes, @laps_left)
       rejected = if may_go_on { none } else { @take_back() }
     } else {
       rejected = @take_back()

@@ -61,3 +61,23 @@ test "sees at once that a large act has too few or too many clubs" {
   expect can_fill(each(8, 13, 16), 4, 20, "selfs 2..4;passes 3..4")
   expect not can_fill(each(7, 17), 4, 20, "selfs 2..4;passes 3..4")
 }
+
+test "sees at once that the passes can't come out even" {
+  expect can_fill(each(6, 8), 2, 99, "selfs 3;passes 4")
+  expect not can_fill(7, 2, 99, "selfs 3;passes 4")
+  expect can_fill(7, 2, 100, "selfs 3;passes 4")
+}
+
+// Narrow limits leave gaps between the possible numbers of clubs, which `small_act` seldom does.
+test "misses no completion when the limits are narrow" {
+  (jugglers, period) = each((2, 3), (2, 4), (3, 2), (4, 1), (4, 2))
+  (own, pass) = each((1, 2), (1, 3), (1, 4), (3, 1), (2, 4))
+  var text = "clubs {jugglers + each(0..7)}"
+  for index in 0..jugglers {
+    text.add(";juggler J{index};selfs {own};passes {pass};throws{" ?".repeat(period)}")
+    if jugglers > 2 { text.add(";partners J{(index + 1) % jugglers}") }
+  }
+
+  act = sheet.parse(text.replace(";", "\n"))
+  expect in_order(all_completions(act)) == in_order(model.completions(act))
+}
