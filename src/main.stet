@@ -2,6 +2,7 @@ import cli
 import io
 import system
 import ./act { Act }
+import ./obstacle
 import ./report
 import ./search { Search }
 import ./sheet
@@ -58,9 +59,7 @@ fn run(options: Options) {
     if not options.brief { print(report.instructions(act, throws)) }
   }
 
-  if printed == 0 {
-    fail Failure.no_completion("nothing fits these throws and limits")
-  }
+  if printed == 0 { fail Failure.no_completion(obstacle.explain(act)) }
 
   print(
     if printed == 1 {

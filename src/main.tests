@@ -76,7 +76,7 @@ fn refusal(exit_code: u8, message: Str) -> CommandResult {
 test "each way to fail has its exit code" with scenarios {
   with_tool(() => {
     expect run_command("", input: "clubs 3\njuggler Ann\nthrows 4")
-      == refusal(1, "no completion: nothing fits these throws and limits")
+      == refusal(1, "no completion: these throws and limits need at least 4 clubs, not 3")
     expect run_command("x") == refusal(2, "\"x\": no such file or folder")
     expect run_command("", input: [0xff]) == refusal(2, "the sheet isn't UTF-8 text")
     expect run_command("", input: "clubs 3\nclubs 4")

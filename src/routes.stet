@@ -11,7 +11,7 @@ pub fn all(act: Act) -> List<List<Route>> {
   List.filled_by(act.slot_count(), slot => from_slot(act, slot))
 }
 
-fn from_slot(act: Act, slot: Size) -> List<Route> {
+pub fn from_slot(act: Act, slot: Size) -> List<Route> {
   var found = List<Route>()
   for landing in 0..act.slot_count() {
     if between(act, slot, landing) is some(route) { found.push(route) }

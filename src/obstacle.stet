@@ -1,0 +1,80 @@
+// Tells the coach why an act has no completion.
+import ./act { Act, Limits }
+import ./beats
+import ./lookahead { Lookahead }
+import ./routes { Route }
+
+// Returns the most specific reason that it can find. The act must have no completion.
+pub fn explain(act: Act) -> Text {
+  open_routes = routes.all(act)
+  if open_routes.find_where(choices => choices.is_empty()) is some(slot) {
+    return why_no_throw_fits(act, slot)
+  }
+
+  collision(act, open_routes) else starved_slot(act, open_routes) else wrong_clubs(act, open_routes)
+}
+
+fn slot_name(act: Act, slot: Size) -> Text {
+  "{act.jugglers[act.juggler_of(slot)].name}'s throw {act.beat_of(slot) + 1}"
+}
+
+fn why_no_throw_fits(act: Act, slot: Size) -> Text {
+  var unlimited = copy act
+  for edit juggler in unlimited.jugglers { juggler.limits = Limits {} }
+  wish = act.wish(slot)
+  place = slot_name(act, slot)
+  if not routes.from_slot(unlimited, slot).is_empty() {
+    if wish.duration is none { return "the limits leave nothing for {place}" }
+    return "{place} is fixed, but the limits don't allow it"
+  }
+
+  if wish.duration == 0 {
+    return "{place} is a 0, which is an empty hand and can't be passed"
+  }
+
+  :only(index) = wish.target else return "{place} doesn't land on a partner's beat"
+  catcher = act.jugglers[index]
+  gap = catcher.offset - act.jugglers[act.juggler_of(slot)].offset
+  fraction = gap.floor_mod(act.ticks_per_beat)
+  extra = if fraction == 0 { "" } else { " plus {beats.text(fraction, act.ticks_per_beat)}" }
+  "{place} misses {catcher.name}'s beats: it has to last a whole number of beats{extra}"
+}
+
+fn collision(act: Act, open_routes: [List<Route>]) -> Text? {
+  var feeders = Map<Size, Size>()
+  for slot, choices in open_routes {
+    [route] = choices else continue
+    if feeders.get(route.landing) is some(other) {
+      both = "{slot_name(act, other)} and {slot_name(act, slot)}"
+      return "{both} would both land on {slot_name(act, route.landing)}"
+    }
+
+    feeders[route.landing] = slot
+  }
+
+  none
+}
+
+fn starved_slot(act: Act, open_routes: [List<Route>]) -> Text? {
+  var is_fed = List.filled(open_routes.size, false)
+  for choices in open_routes {
+    for route in choices { is_fed[route.landing] = true }
+  }
+
+  "no throw can bring a club for {slot_name(act, try is_fed.find(false))}"
+}
+
+// Routes leave out laps beyond the act's clubs, so `most` is only exact if it's below them.
+fn wrong_clubs(act: Act, open_routes: [List<Route>]) -> Text {
+  var lookahead = Lookahead.new(open_routes)
+  (fewest, most) = lookahead.lap_range()
+    else return "however the blanks are filled, two throws land in the same slot"
+
+  if act.clubs < fewest {
+    "these throws and limits need at least {fewest} clubs, not {act.clubs}"
+  } else if act.clubs > most {
+    "these throws and limits keep up at most {most.with_noun("club", "clubs")}, not {act.clubs}"
+  } else {
+    "these throws and limits work with fewer clubs and with more, but not with {act.clubs}"
+  }
+}

@@ -1,0 +1,54 @@
+import ./model
+import ./sheet
+
+// Takes a sheet with `;` between its lines.
+fn reason(text: Str) -> Text {
+  act = sheet.parse(text.replace(";", "\n"))
+  expect model.completions(act).is_empty()
+  explain(act)
+}
+
+test "names a slot in which no throw fits" {
+  expect reason("clubs 3;juggler A;max 4;throws ? 5")
+    == "A's throw 2 is fixed, but the limits don't allow it"
+  expect reason("clubs 3;juggler A;throws ?p;juggler B;catches 1.2..1.8;throws ?")
+    == "the limits leave nothing for A's throw 1"
+  expect reason("clubs 3;juggler A;throws 0>B;juggler B;throws ?")
+    == "A's throw 1 is a 0, which is an empty hand and can't be passed"
+  expect reason("clubs 3;juggler A;throws 3p;juggler B;offset 0.5;throws ?")
+    == "A's throw 1 doesn't land on a partner's beat"
+  expect reason("clubs 3;juggler A;throws 2.5")
+    == "A's throw 1 misses A's beats: it has to last a whole number of beats"
+  expect reason("clubs 3;juggler A;throws ?;juggler B;offset 1/3;throws 2.67>A")
+    == "B's throw 1 misses A's beats: it has to last a whole number of beats plus 2/3"
+}
+
+test "says when the landings can't be shared out" {
+  expect reason("clubs 3;juggler A;throws 4 3 ?")
+    == "A's throw 1 and A's throw 2 would both land on A's throw 2"
+  expect reason("clubs 3;juggler A;throws ?>B ?>B;juggler B;throws ?s ?")
+    == "however the blanks are filled, two throws land in the same slot"
+  expect reason("clubs 6;juggler A;throws ?p ?p;juggler B;throws ?s ?s")
+    == "no throw can bring a club for A's throw 1"
+}
+
+test "says when the number of clubs is the trouble" {
+  pair = "juggler A;selfs 3;passes 4;throws ?;juggler B;selfs 3;passes 4;throws ?"
+  expect reason("clubs 2;{pair}") == "these throws and limits need at least 6 clubs, not 2"
+  expect reason("clubs 9;{pair}") == "these throws and limits keep up at most 8 clubs, not 9"
+  expect reason("clubs 7;{pair}")
+    == "these throws and limits work with fewer clubs and with more, but not with 7"
+}
+
+test "a number of clubs that's suggested does work" (seed: u32) {
+  act = model.small_act(seed)
+  if not model.completions(act).is_empty() { return }
+  text = explain(act)
+  if text.words().list() is [_, _, _, _, "need", "at", "least", count, ..]
+      | [_, _, _, _, "keep", "up", "at", "most", count, ..] {
+    clubs = count.to_int() else panic("not a count")
+    if clubs > 0 {
+      expect not model.completions(Act { ..act, clubs }).is_empty()
+    }
+  }
+}
