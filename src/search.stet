@@ -44,9 +44,8 @@ pub fn Search.next(edit self) -> List<Throw>? {
   loop {
     if @choice_after(rejected) is some(throw) {
       @choose(throw)
-      if @throws.size == @act.slot_count() and @laps_left == 0 { return @throws }
-      may_go_on = @throws.size < @act.slot_count() and @lookahead.may_take(@routes, @laps_left)
-      rejected = if may_go_on { none } else { @take_back() }
+      if @throws.size == @act.slot_count() { return @throws }
+      rejected = if @lookahead.may_take(@routes, @laps_left) { none } else { @take_back() }
     } else {
       rejected = @take_back()
       if rejected is none { break }
@@ -100,17 +99,19 @@ fn Search.choice_after(self, rejected: Throw?) -> Throw? {
   aim = if @blanks_left > 0 { @blank_ticks / @blanks_left } else { 0 }
   floor = rejected.map(throw => rank(@act, slot, throw, aim))
   distance = if floor is some(passed) { passed.0 } else { 0 }
+  owed_laps = if slot == @act.slot_count() - 1 { @laps_left } else { 0 }
   var best: (Rank, Throw)? = none
   for route in @routes[slot] {
+    fewest_laps = max(route.fewest_laps, owed_laps)
     most_laps = min(route.most_laps, @laps_left)
-    if @is_taken[route.landing] or route.fewest_laps > most_laps { continue }
+    if @is_taken[route.landing] or fewest_laps > most_laps { continue }
 
     // A route's next throw is one of the two just outside that distance, on either side of the aim.
     gap = @act.duration(slot, Throw { landing: route.landing, laps: 0 })
     below = (aim - distance - gap).floor_div(@act.lap_ticks())
     above = (aim + distance - gap).ceil_div(@act.lap_ticks())
     for laps in [below - 1, below, above, above + 1] {
-      throw = Throw { landing: route.landing, laps: laps.clamp(route.fewest_laps, most_laps) }
+      throw = Throw { landing: route.landing, laps: laps.clamp(fewest_laps, most_laps) }
       place = rank(@act, slot, throw, aim)
       if floor is some(passed) and place <= passed { continue }
       if best is some((leader, _)) and leader <= place { continue }
