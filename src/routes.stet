@@ -3,17 +3,59 @@
 // A throw from slot a to slot b lasts time(b) - time(a), modulo the length of a lap. The coach's
 // wish and the jugglers' limits leave one range of durations, and so one range of laps.
 import ./act { Act, Span, Target, Throw }
+import ./rules
 
 pub data Route { landing: Size, fewest_laps: Size, most_laps: Size }
 
+pub spec fn Route.covers(self, throw: Throw) -> Bool {
+  throw.landing == @landing and @fewest_laps <= throw.laps <= @most_laps
+}
+
+pub spec fn is_sound(act: Act, slot: Int, route: Route) -> Bool {
+  every throw: Throw {
+    if route.covers(throw) { rules.is_allowed(act, slot, throw) }
+  }
+}
+
+spec fn is_useful(act: Act, slot: Int, throw: Throw) -> Bool {
+  throw.laps <= act.clubs and rules.is_allowed(act, slot, throw)
+}
+
+// No throw that could be part of a completion is left out.
+spec fn is_complete(act: Act, slot: Int, routes: [Route]) -> Bool {
+  every throw: Throw {
+    if is_useful(act, slot, throw) {
+      any route in routes { route.covers(throw) }
+    }
+  }
+}
+
 // Returns the routes that the wishes and limits leave open from each slot.
 pub fn all(act: Act) -> List<List<Route>> {
+  claim result.size == rules.slot_count(act)
+  claim every slot in 0..result.size {
+    every route in result[slot] { is_sound(act, slot, route) }
+  }
+
+  claim every slot in 0..result.size { is_complete(act, slot, result[slot]) }
+
   List.filled_by(act.slot_count(), slot => from_slot(act, slot))
 }
 
 pub fn from_slot(act: Act, slot: Size) -> List<Route> {
+  require slot < act.slot_count()
+  claim every route in result { is_sound(act, slot, route) }
+  claim is_complete(act, slot, result)
+
   var found = List<Route>()
   for landing in 0..act.slot_count() {
+    invariant every route in found { is_sound(act, slot, route) }
+    invariant every throw: Throw {
+      if throw.landing < landing and is_useful(act, slot, throw) {
+        any route in found { route.covers(throw) }
+      }
+    }
+
     if between(act, slot, landing) is some(route) { found.push(route) }
   }
 
@@ -21,6 +63,15 @@ pub fn from_slot(act: Act, slot: Size) -> List<Route> {
 }
 
 fn between(act: Act, slot: Size, landing: Size) -> Route? {
+  require slot < act.slot_count() and landing < act.slot_count()
+  claim if result is some(route) { is_sound(act, slot, route) }
+
+  claim every throw: Throw {
+    if throw.landing == landing and is_useful(act, slot, throw) {
+      result is some(route) and route.covers(throw)
+    }
+  }
+
   catcher = act.juggler_of(landing)
   if not may_throw_to(act, slot, catcher) { return none }
   span = durations(act, slot, catcher)
@@ -35,8 +86,29 @@ fn between(act: Act, slot: Size, landing: Size) -> Route? {
     useful_laps
   }
 
+  prove every throw: Throw {
+    if throw.landing == landing {
+      rules.duration(act, slot, throw) == gap + throw.laps * act.lap_ticks()
+    }
+  }
+
+  prove every throw: Throw {
+    if throw.landing == landing and is_useful(act, slot, throw) {
+      (span.low else 0) <= rules.duration(act, slot, throw)
+        and (if span.high is some(high) { rules.duration(act, slot, throw) <= high })
+    }
+  }
+
+  proof whole_laps((span.low else 0) - gap, act.lap_ticks())
+  proof whole_laps((span.high else 0) - gap, act.lap_ticks())
   if fewest_laps > most_laps { return none }
   Route { landing, fewest_laps, most_laps }
+}
+
+proof fn whole_laps(ticks: Int, lap: Int) {
+  require lap > 0
+  claim every laps: Int { (laps * lap <= ticks) == (laps <= ticks.floor_div(lap)) }
+  claim every laps: Int { (laps * lap >= ticks) == (laps >= ticks.ceil_div(lap)) }
 }
 
 fn may_throw_to(act: Act, slot: Size, catcher: Size) -> Bool {

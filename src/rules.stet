@@ -1,0 +1,63 @@
+// The rules of NOTES.md, for proofs. They call none of the program's own functions.
+import ./act { Act, Span, Throw }
+
+pub spec fn slot_count(act: Act) -> Int { act.period * act.jugglers.size }
+pub spec fn lap(act: Act) -> Int { act.period * act.ticks_per_beat }
+pub spec fn owner(act: Act, slot: Int) -> Int { slot.floor_mod(act.jugglers.size) }
+pub spec fn beat(act: Act, slot: Int) -> Int { slot.floor_div(act.jugglers.size) }
+
+pub spec fn time(act: Act, slot: Int) -> Int {
+  beat(act, slot) * act.ticks_per_beat + act.jugglers[owner(act, slot)].offset
+}
+
+pub spec fn duration(act: Act, slot: Int, throw: Throw) -> Int {
+  time(act, throw.landing) + throw.laps * lap(act) - time(act, slot)
+}
+
+// The throw has the duration and the catcher that the coach wrote, where she wrote them.
+pub spec fn keeps_wish(act: Act, slot: Int, throw: Throw) -> Bool {
+  wish = act.jugglers[owner(act, slot)].wishes.get(beat(act, slot)) else return false
+  if wish.duration is some(fixed) and duration(act, slot, throw) != fixed { return false }
+  match wish.target {
+    :anyone => true
+    :any_partner => owner(act, throw.landing) != owner(act, slot)
+    :only(catcher) => owner(act, throw.landing) == catcher
+  }
+}
+
+spec fn is_inside(span: Span, ticks: Int) -> Bool {
+  (if span.low is some(low) { low <= ticks }) and (if span.high is some(high) { ticks <= high })
+}
+
+pub spec fn keeps_limits(act: Act, slot: Int, throw: Throw) -> Bool {
+  ticks = duration(act, slot, throw)
+  catcher = owner(act, throw.landing)
+  limits = act.jugglers[owner(act, slot)].limits
+  if limits.max is some(highest) and ticks > highest { return false }
+  if catcher == owner(act, slot) { return is_inside(limits.selfs, ticks) }
+  is_inside(limits.passes, ticks)
+    and is_inside(act.jugglers[catcher].limits.catches, ticks)
+    and (if limits.partners is some(partners) {
+      any partner in partners { partner == catcher }
+    })
+}
+
+// No club goes back in time, or gets to another juggler in no time.
+pub spec fn takes_time(act: Act, slot: Int, throw: Throw) -> Bool {
+  duration(act, slot, throw) > 0
+    or (throw.landing == slot and throw.laps == 0 and may_be_empty(act, slot))
+}
+
+// A hand is only left empty where the coach wrote a 0, or began the juggler's selfs at 0.
+pub spec fn may_be_empty(act: Act, slot: Int) -> Bool {
+  juggler = act.jugglers[owner(act, slot)]
+  wish = juggler.wishes.get(beat(act, slot)) else return false
+  wish.duration == 0 or juggler.limits.selfs.low == 0
+}
+
+pub spec fn is_allowed(act: Act, slot: Int, throw: Throw) -> Bool {
+  throw.landing < slot_count(act)
+    and takes_time(act, slot, throw)
+    and keeps_wish(act, slot, throw)
+    and keeps_limits(act, slot, throw)
+}
