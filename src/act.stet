@@ -4,6 +4,8 @@
 // limit a whole number. A slot is one beat of one juggler. Slots are numbered beat by beat, so with
 // two jugglers, slots 0 and 1 are their first beats. A lap is one round of the pattern.
 
+import ./rules
+
 // This keeps every time within 64 bits: it has at most clubs * period * ticks per beat ticks.
 pub const max_count = 1_000_000
 
@@ -64,5 +66,7 @@ pub fn Act.time_of(self, slot: Size) -> Int {
 }
 
 pub fn Act.duration(self, slot: Size, throw: Throw) -> Int {
+  claim result == rules.duration(self, slot, throw)
+
   @time_of(throw.landing) - @time_of(slot) + throw.laps * @lap_ticks()
 }

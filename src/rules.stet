@@ -61,3 +61,35 @@ pub spec fn is_allowed(act: Act, slot: Int, throw: Throw) -> Bool {
     and keeps_wish(act, slot, throw)
     and keeps_limits(act, slot, throw)
 }
+
+// The club that's thrown in one slot is next thrown in another: it goes to that slot's juggler, and
+// comes due on that slot's beat. This goes by the duration and the catcher, as a performer would.
+pub spec fn delivers(act: Act, from: Int, throw: Throw, to: Int) -> Bool {
+  ticks = duration(act, from, throw)
+  ticks > 0
+    and owner(act, throw.landing) == owner(act, to)
+    and (time(act, from) + ticks - time(act, to)).floor_mod(lap(act)) == 0
+}
+
+pub spec fn clubs_received(act: Act, throws: [Throw], to: Int) -> Int {
+  range_list(0, throws.size).count(from => delivers(act, from, throws[from], to))
+}
+
+// Every throwing slot receives exactly one club, and an empty hand receives none.
+pub spec fn feeds_every_slot(act: Act, throws: [Throw]) -> Bool {
+  every slot in 0..throws.size {
+    clubs_received(act, throws, slot) == if duration(act, slot, throws[slot]) > 0 { 1 } else { 0 }
+  }
+}
+
+// Each club is in use for the whole of every lap, so this is the number of clubs times a lap.
+pub spec fn total_duration(act: Act, throws: [Throw]) -> Int {
+  range_list(0, throws.size).sum(slot => duration(act, slot, throws[slot]))
+}
+
+pub spec fn are_allowed(act: Act, throws: [Throw]) -> Bool {
+  every slot in 0..throws.size { is_allowed(act, slot, throws[slot]) }
+}
+
+pub spec fn land_apart(throws: [Throw]) -> Bool { throws.all_distinct(throw => throw.landing) }
+pub spec fn total_laps(throws: [Throw]) -> Int { throws.sum(throw => throw.laps) }

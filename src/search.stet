@@ -5,9 +5,12 @@
 import ./act { Act, Throw }
 import ./lookahead { Lookahead }
 import ./routes { Route }
+import ./rules
+import ./start
+import ./theorems
 
 pub type Search {
-  act: Act,
+  pub readonly act: Act,
   routes: List<List<Route>>,
   lookahead: Lookahead,
   throws: List<Throw>,   // the choices so far, for the first slots
@@ -17,8 +20,17 @@ pub type Search {
   blanks_left: Int,
   is_finished: Bool = false,
 }
+  claim @routes.size == rules.slot_count(@act) and @is_taken.size == @routes.size
+  claim every slot in 0..@routes.size {
+    every route in @routes[slot] { routes.is_sound(@act, slot, route) }
+  }
+  claim @throws.size <= @routes.size and rules.are_allowed(@act, @throws)
+  claim rules.land_apart(@throws) and every throw in @throws { @is_taken[throw.landing] }
+  claim @laps_left == @act.clubs - rules.total_laps(@throws)
 
 pub fn Search.new(act: Act) -> Search {
+  claim result.act == act
+
   var blank_ticks = act.clubs * act.lap_ticks(), blanks_left = 0
   for slot in 0..act.slot_count() {
     if act.wish(slot).duration is some(fixed) { blank_ticks -= fixed } else { blanks_left += 1 }
@@ -39,12 +51,33 @@ pub fn Search.new(act: Act) -> Search {
 
 // Returns a throw for each slot, or none once every completion has been returned.
 pub fn Search.next(edit self) -> List<Throw>? {
+  claim @act == old @act
+  claim if result is some(throws) {
+    throws.size == rules.slot_count(@act)
+      and (every slot in 0..throws.size { rules.keeps_wish(@act, slot, throws[slot]) })
+      and (every slot in 0..throws.size { rules.keeps_limits(@act, slot, throws[slot]) })
+  }
+
+  claim if result is some(throws) { rules.feeds_every_slot(@act, throws) }
+  claim if result is some(throws) {
+    rules.total_duration(@act, throws) == @act.clubs * rules.lap(@act)
+  }
+
+  claim if result is some(throws) {
+    if start.clubs(@act, throws) returns held { held.size == @act.clubs }
+  }
+
   if @is_finished { return none }
   var rejected = @take_back()  // This resumes after the previous completion, if there was one.
   loop {
     if @choice_after(rejected) is some(throw) {
       @choose(throw)
-      if @throws.size == @act.slot_count() { return @throws }
+      if @throws.size == @act.slot_count() {
+        proof theorems.every_slot_is_fed(@act, @throws)
+        proof theorems.durations_add_up(@act, @throws)
+        return @throws
+      }
+
       rejected = if @lookahead.may_take(@routes, @laps_left) { none } else { @take_back() }
     } else {
       rejected = @take_back()
@@ -56,7 +89,18 @@ pub fn Search.next(edit self) -> List<Throw>? {
   none
 }
 
+spec fn Search.may_choose(self, throw: Throw) -> Bool {
+  @throws.size < @routes.size
+    and rules.is_allowed(@act, @throws.size, throw)
+    and not @is_taken[throw.landing]
+}
+
 fn Search.choose(edit self, throw: Throw) {
+  proved require @may_choose(throw)
+  claim @act == old @act
+    and @throws == old @throws + [throw]
+    and @laps_left == old @laps_left - throw.laps
+
   slot = @throws.size
   @throws.push(throw)
   @is_taken[throw.landing] = true
@@ -70,6 +114,8 @@ fn Search.choose(edit self, throw: Throw) {
 
 // Undoes the latest choice, and returns it.
 fn Search.take_back(edit self) -> Throw? {
+  claim @act == old @act
+
   throw = try @throws.pop()
   slot = @throws.size
   @is_taken[throw.landing] = false
@@ -95,6 +141,9 @@ fn rank(act: Act, slot: Size, throw: Throw, aim: Int) -> Rank {
 // Returns the next slot's best throw of those that rank after the rejected one. Aiming at the
 // average of what's left keeps the first completions even, with no towering throw at the end.
 fn Search.choice_after(self, rejected: Throw?) -> Throw? {
+  claim if result is some(throw) { @may_choose(throw) }
+  claim if result is some(throw) and @throws.size + 1 == @routes.size { throw.laps == @laps_left }
+
   slot = @throws.size
   aim = if @blanks_left > 0 { @blank_ticks / @blanks_left } else { 0 }
   floor = rejected.map(throw => rank(@act, slot, throw, aim))
