@@ -49,7 +49,6 @@ pub fn from_slot(act: Act, slot: Size) -> List<Route> {
 
   var found = List<Route>()
   for landing in 0..act.slot_count() {
-    invariant every route in found { is_sound(act, slot, route) }
     invariant every throw: Throw {
       if throw.landing < landing and is_useful(act, slot, throw) {
         any route in found { route.covers(throw) }

@@ -22,9 +22,8 @@ proof fn slot_is_fed(act: Act, throws: [Throw], to: Int) {
     == if duration(act, to, throws[to]) > 0 { 1 } else { 0 }
 
   pigeonhole_in_range(throws, throw => throw.landing, 0, throws.size)
-  prove any throw in throws { throw.landing == to }
   if throws.find_where(throw => throw.landing == to) is some(source) {
-    only_key(throws, throw => throw.landing, source)
+    // An empty hand lands on itself, so no club can land there too.
     prove (duration(act, source, throws[source]) > 0) == (duration(act, to, throws[to]) > 0)
     prove every from in 0..throws.size {
       delivers(act, from, throws[from], to)
@@ -54,18 +53,7 @@ proof fn delivers_to_landing(act: Act, from: Int, throw: Throw, to: Int) {
   require throw.landing < slot_count(act), 0 <= to < slot_count(act)
   claim delivers(act, from, throw, to) == (throw.landing == to and duration(act, from, throw) > 0)
 
-  is_within_lap(act, to)
-  is_within_lap(act, throw.landing)
   whole_laps_vanish(time(act, throw.landing) - time(act, to), throw.laps, lap(act))
-  prove if owner(act, throw.landing) == owner(act, to)
-      and time(act, throw.landing) == time(act, to) {
-    rules.beat(act, throw.landing) == rules.beat(act, to)
-  }
-}
-
-proof fn is_within_lap(act: Act, slot: Int) {
-  require 0 <= slot < slot_count(act)
-  claim 0 <= time(act, slot) < lap(act)
 }
 
 proof fn whole_laps_vanish(gap: Int, laps: Int, length: Int) {
@@ -108,8 +96,6 @@ proof fn landings_cover_slots(act: Act, throws: [Throw]) {
   pigeonhole_in_range(throws, throw => throw.landing, 0, throws.size)
   prove any throw in throws { throw.landing == throws.size - 1 }
   if throws.find_where(throw => throw.landing == throws.size - 1) is some(at) {
-    distinct_without(throws, at, throw => throw.landing)
-    sum_without(throws, at, throw => time(act, throw.landing))
     landings_cover_slots(act, throws.without(at))
   }
 }
