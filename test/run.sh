@@ -34,6 +34,11 @@ END
 expect_exit 0 "$PROGRAM" sheet
 expect_text out 'Ben  3+1/3>Cy'
 
+if [ -c /dev/full ]; then
+  expect_exit 3 sh -c '"$PROGRAM" sheet > /dev/full'
+  expect_text err 'the output is incomplete'
+fi
+
 printf 'clubs 3\njuggler Ann\nthrows 4\n' > sheet
 expect_exit 1 "$PROGRAM" sheet
 expect_text err 'no completion'
