@@ -82,7 +82,7 @@ It's proved, for any act, that in every completion that the search returns:
 These are only tested:
 
 - Reading the sheet, printing a completion, and the reason that's given when there is none.
-- That no completion is missed or repeated. Thousands of small acts are compared with a brute-force
+- That no completion is missed or repeated. Generated small acts are compared with a brute-force
   model. (It's proved that every usable throw is offered to the search.)
 - That the starting clubs are in the right hands, and the instructions work. Simulated performers
   act out the printed text.
