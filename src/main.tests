@@ -1,5 +1,7 @@
 // These tests run the real main on a simulated machine.
 import server/scenarios { CommandResult, run_command, start_command }
+import ./model { Toss, in_order }
+import ./paper
 
 const seven_clubs = """
   clubs 7
@@ -66,6 +68,64 @@ test "prints as many completions as were asked for, and says if there are more" 
     expect run_command("solo --brief --all").stdout
       .ends_with("5  1\n\nThose are all 5 completions.\n")
     expect run_command("solo --brief -n 5") == run_command("solo --brief --all")
+  })
+}
+
+// Takes a sheet with `;` between its lines.
+fn all_patterns(text: Str) -> Text {
+  run_command("--all --brief", input: text.replace(";", "\n")).stdout
+}
+
+test "a feeder's fixed passes go to the jugglers that the coach named" with scenarios {
+  text = "clubs 9;juggler Ann;throws 3>Cy 3>Ben;juggler Ben;throws 3 ?p;juggler Cy;throws 3p 3"
+  expected = """
+    Completion 1
+      Ann  3>Cy   3>Ben
+      Ben  3      3>Ann
+      Cy   3>Ann  3
+
+    That is the only completion.
+
+    """
+
+  with_tool(() => { expect all_patterns(text) == expected })
+}
+
+test "a juggler whose `partners` line has no names is given no passes" with scenarios {
+  text = "clubs 3;juggler Ann;throws ?;partners;juggler Ben;throws ?"
+  with_tool(() => {
+    expect all_patterns(text)
+      == "Completion 1\n  Ann  1\n  Ben  2\n\nCompletion 2\n  Ann  2\n  Ben  1\n\n"
+        + "Those are all 2 completions.\n"
+  })
+}
+
+test "from the sheet's text to the printed text, it gives the model's completions" (
+  seed: u32,
+  spelling: u32,
+) with scenarios {
+  act = model.small_sheet_act(seed)
+  expected = model.completions(act)
+  with_tool(() => {
+    result = run_command("--all --brief", input: paper.sheet(act, spelling))
+    if expected.is_empty() {
+      expect result.exit_code == 1 and result.stdout == ""
+      expect result.stderr.starts_with("passing: no completion: ")
+      return
+    }
+
+    blocks = result.stdout.split_text("\n\n")
+    var printed = List<List<Toss>>()
+    for index, block in blocks[..blocks.size - 1] {
+      rows = block.strip_prefix("Completion {index + 1}\n") else panic("the heading is wrong")
+      printed.push(paper.read_pattern(act, rows))
+    }
+
+    expect result.exit_code == 0 and in_order(printed) == in_order(expected)
+    expect blocks.last() == match expected.size {
+      1 => "That is the only completion.\n"
+      else => "Those are all {expected.size} completions.\n"
+    }
   })
 }
 

@@ -5,6 +5,9 @@ import ./act { Act, Hand, Juggler, Limits, Span, Target, Ticks, Wish }
 // A throw as a performer knows it.
 pub data Toss { catcher: Int, duration: Int }
 
+// These are easy to confuse with each other, and with the `p` and `s` of a throw.
+const names = ["Ann", "Anna", "p", "s", "Zoë", "ann"]
+
 // Returns an act of up to six slots, with any mix of offsets, wishes and limits.
 pub fn small_act(seed: u32) -> Act {
   var rng = random.new(seed)
@@ -18,7 +21,7 @@ pub fn small_act(seed: u32) -> Act {
       selfs: some_span(edit rng, ticks),
       passes: some_span(edit rng, ticks),
       catches: some_span(edit rng, ticks),
-      partners: if rng.chance(0.2) { [rng.below(count)] } else { none },
+      partners: if rng.chance(0.3) { some_partners(edit rng, count) } else { none },
     }
 
     var wishes = List<Wish>()
@@ -34,7 +37,7 @@ pub fn small_act(seed: u32) -> Act {
 
     first_hand = Hand.all[rng.below(2)]
     jugglers.push(Juggler {
-      name: "J{index}",
+      name: names[index],
       offset: rng.below(ticks),
       first_hand,
       limits,
@@ -45,13 +48,34 @@ pub fn small_act(seed: u32) -> Act {
   Act { clubs: rng.between(1, min(3 * count, 5)), ticks_per_beat: ticks, period, jugglers }
 }
 
+// On a sheet, a fixed duration with nothing after it is a self, so it can't go to just anyone.
+pub fn small_sheet_act(seed: u32) -> Act {
+  act = small_act(seed)
+  var jugglers = copy act.jugglers
+  for index, edit juggler in jugglers {
+    for edit wish in juggler.wishes {
+      if wish.duration is not none and wish.target is :anyone { wish.target = :only(index) }
+    }
+  }
+
+  Act { ..act, jugglers }
+}
+
 fn maybe_ticks(edit rng: random.Rng, chance: F64, low: Int, high: Int) -> Ticks? {
   if rng.chance(chance) { rng.between(low, high) } else { none }
+}
+
+fn some_partners(edit rng: random.Rng, count: Int) -> List<Size> {
+  rng.sample(List.filled_by(count, index => Size(index)), rng.between(0, count))
 }
 
 fn some_span(edit rng: random.Rng, ticks: Int) -> Span {
   low = maybe_ticks(edit rng, 0.3, 0, 2 * ticks)
   Span { low, high: maybe_ticks(edit rng, 0.3, 2 * ticks, 5 * ticks) }
+}
+
+pub fn in_order(patterns: List<List<Toss>>) -> List<List<(Int, Int)>> {
+  patterns.map(tosses => tosses.map(toss => (toss.catcher, toss.duration))).sorted()
 }
 
 // Tries every duration and catcher in every slot. A completion lists its tosses beat by beat.

@@ -1,5 +1,5 @@
 import ./act { Juggler, Limits, Wish }
-import ./model { Toss }
+import ./model { Toss, in_order }
 import ./sheet
 
 fn all_completions(act: Act) -> List<List<Toss>> {
@@ -25,10 +25,6 @@ test "finds the well-known siteswaps, the most even first" {
   expect solo_patterns(3, 5, [Wish { duration: 5 }, Wish {}, Wish {}]) == ["522", "531"]
   expect solo_patterns(3, 5, [Wish {}, Wish {}]) == ["33", "24", "42", "15", "51"]
   expect solo_patterns(4, 9, [Wish { duration: 4 }, Wish { duration: 3 }]).is_empty()
-}
-
-fn in_order(patterns: List<List<Toss>>) -> List<List<(Int, Int)>> {
-  patterns.map(tosses => tosses.map(toss => (toss.catcher, toss.duration))).sorted()
 }
 
 test "lists each completion that the model finds, once" (seed: u32) {
