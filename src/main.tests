@@ -2,6 +2,7 @@
 import server/scenarios { CommandResult, run_command, start_command }
 import ./model { Toss, in_order }
 import ./paper
+import ./performers
 
 const seven_clubs = """
   clubs 7
@@ -126,6 +127,42 @@ test "from the sheet's text to the printed text, it gives the model's completion
       1 => "That is the only completion.\n"
       else => "Those are all {expected.size} completions.\n"
     }
+  })
+}
+
+test "the printed cards agree with the sheet and the pattern, and can be performed" (
+  seed: u32,
+  spelling: u32,
+) with scenarios {
+  act = model.small_sheet_act(seed)
+  with_tool(() => {
+    output = run_command("--count 5", input: paper.sheet(act, spelling)).stdout
+    completions = output.split_text("Completion ")[1..]
+    expect completions.size == min(model.completions(act).size, 5)
+    for completion in completions {
+      // These are the number and the pattern, a card for each juggler, and any closing line.
+      blocks = completion.split_text("\n\n")
+      expect blocks.size == act.jugglers.size + 2
+      pattern = blocks[0].cut('\n').1 else panic("there's no pattern")
+      performers.perform(act, pattern, blocks[1..blocks.size - 1].join("\n"))
+    }
+  })
+}
+
+test "a juggler with `hand left` starts on the left" with scenarios {
+  expected = """
+      Ann starts with 3 clubs
+        right hand  club 2 for beat 2
+        left hand   club 1 for beat 1, club 3 for beat 3
+      and repeats
+        beat  hand   club from  throw
+        1     left   Ann        self 3 to your right hand
+        2     right  Ann        self 3 to your left hand
+    """
+
+  with_tool(() => {
+    expect run_command("", input: "clubs 3\njuggler Ann\nhand left\nthrows ?").stdout
+      .contains(expected)
   })
 }
 
