@@ -80,25 +80,34 @@ pub fn in_order(patterns: List<List<Toss>>) -> List<List<(Int, Int)>> {
 
 // Tries every duration and catcher in every slot. A completion lists its tosses beat by beat.
 pub fn completions(act: Act) -> List<List<Toss>> {
-  var found = List<List<Toss>>(), tosses = List<Toss>(), arrivals = List<(Int, Int)>()
-  fill(act, act.clubs * act.period * act.ticks_per_beat, edit tosses, edit arrivals, edit found)
+  // With the fixed throws first, a large act that has few blanks is quick too.
+  count = act.jugglers.size
+  slots = List
+    .filled_by(count * act.period, slot => Int(slot))
+    .sorted_by(slot => act.jugglers[slot % count].wishes[slot / count].duration is none)
+
+  var tosses = List.filled(slots.size, Toss { catcher: 0, duration: 0 })
+  var found = List<List<Toss>>(), arrivals = List<(Int, Int)>()
+  total = act.clubs * act.period * act.ticks_per_beat
+  fill(act, slots, total, edit tosses, edit arrivals, edit found)
   found
 }
 
 fn fill(
   act: Act,
+  slots_left: [Int],
   total_left: Int,
   edit tosses: List<Toss>,
   edit arrivals: List<(Int, Int)>,
   edit found: List<List<Toss>>,
 ) {
-  thrower = tosses.size % act.jugglers.size
-  beat = tosses.size / act.jugglers.size
-  if beat == act.period {
+  slot = slots_left.first() else {
     if total_left == 0 { found.push(tosses) }
     return
   }
 
+  thrower = slot % act.jugglers.size
+  beat = slot / act.jugglers.size
   thrown_at = act.jugglers[thrower].offset + beat * act.ticks_per_beat
   for duration in 0..=total_left {
     for catcher, juggler in act.jugglers {
@@ -107,10 +116,9 @@ fn fill(
       arrival = (Int(catcher), since_first_beat / act.ticks_per_beat % act.period)
       toss = Toss { catcher, duration }
       if arrivals.has(arrival) or not is_acceptable(act, thrower, beat, toss) { continue }
-      tosses.push(toss)
+      tosses[slot] = toss
       arrivals.push(arrival)
-      fill(act, total_left - duration, edit tosses, edit arrivals, edit found)
-      _ = tosses.pop()
+      fill(act, slots_left[1..], total_left - duration, edit tosses, edit arrivals, edit found)
       _ = arrivals.pop()
     }
   }

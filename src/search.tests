@@ -1,15 +1,19 @@
+import random
 import ./act { Juggler, Limits, Wish }
 import ./model { Toss, in_order }
+import ./planted
 import ./sheet
+
+fn as_tosses(act: Act, throws: [Throw]) -> List<Toss> {
+  List.filled_by(throws.size, slot => Toss {
+    catcher: act.juggler_of(throws[slot].landing),
+    duration: act.duration(slot, throws[slot]),
+  })
+}
 
 fn all_completions(act: Act) -> List<List<Toss>> {
   var search = Search.new(act), found = List<List<Toss>>()
-  while search.next() is some(throws) {
-    found.push(List.filled_by(throws.size, slot => Toss {
-      catcher: act.juggler_of(throws[slot].landing),
-      duration: act.duration(slot, throws[slot]),
-    }))
-  }
+  while search.next() is some(throws) { found.push(as_tosses(act, throws)) }
 
   expect search.next() is none
   found
@@ -76,4 +80,23 @@ test "misses no completion when the limits are narrow" {
 
   act = sheet.parse(text.replace(";", "\n"))
   expect in_order(all_completions(act)) == in_order(model.completions(act))
+}
+
+test "completes an act of a real size that's known to have a completion" (seed: u32) {
+  (act, _) = planted.act_and_pattern(seed)
+  var search = Search.new(act)
+  tosses = as_tosses(act, search.next() else panic("no completion was found"))
+  expect model.completions(planted.with_blanks(act, tosses, [])) == [tosses]
+}
+
+test "lists the model's completions for eight blanks in an act of a real size" (seed: u32) {
+  (open_act, tosses) = planted.act_and_pattern(seed)
+
+  // Blanks that are near each other can trade landings.
+  var rng = random.new(seed)
+  first = rng.below(tosses.size)
+  blanks = rng.sample(List.filled_by(12, step => (first + step) % tosses.size), 8)
+  act = planted.with_blanks(open_act, tosses, blanks)
+  found = all_completions(act)
+  expect found.has(tosses) and in_order(found) == in_order(model.completions(act))
 }
