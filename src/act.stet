@@ -40,6 +40,8 @@ pub data Juggler {
 
 // The hands take turns, from one lap into the next.
 pub fn Juggler.hand(self, beat: Size) -> Hand {
+  claim (result == @first_hand) == (beat % 2 == 0)
+
   if (beat % 2 == 0) == (@first_hand is :right) { :right } else { :left }
 }
 

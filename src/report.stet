@@ -2,10 +2,13 @@
 import unicode
 import ./act { Act, Hand, Throw }
 import ./beats
+import ./rules
 import ./start { StartingClub }
 
 // Returns a row for each juggler, in the notation of a sheet's `throws` line.
 pub fn pattern(act: Act, throws: [Throw]) -> Text {
+  proved require rules.is_completion(act, throws)
+
   var rows = List<List<Text>>()
   for index, juggler in act.jugglers {
     var row: List<Text> = [juggler.name]
@@ -28,6 +31,8 @@ fn notation(act: Act, slot: Size, throw: Throw) -> Text {
 
 // Returns a card for each performer, with their starting clubs and what to do on each beat.
 pub fn instructions(act: Act, throws: [Throw]) -> Text {
+  proved require rules.is_completion(act, throws)
+
   clubs = start.clubs(act, throws)
   var sources = List.filled(throws.size, 0)
   for slot, throw in throws { sources[throw.landing] = act.juggler_of(slot) }

@@ -1,5 +1,6 @@
 // The rules of NOTES.md, for proofs. They call none of the program's own functions.
 import ./act { Act, Span, Throw }
+import ./start { StartingClub }
 
 pub spec fn slot_count(act: Act) -> Int { act.period * act.jugglers.size }
 pub spec fn lap(act: Act) -> Int { act.period * act.ticks_per_beat }
@@ -89,6 +90,40 @@ pub spec fn total_duration(act: Act, throws: [Throw]) -> Int {
 
 pub spec fn are_allowed(act: Act, throws: [Throw]) -> Bool {
   every slot in 0..throws.size { is_allowed(act, slot, throws[slot]) }
+}
+
+// Rules 1 to 4, which say what a completion is.
+pub spec fn is_completion(act: Act, throws: [Throw]) -> Bool {
+  throws.size == slot_count(act)
+    and are_allowed(act, throws)
+    and feeds_every_slot(act, throws)
+    and total_duration(act, throws) == act.clubs * lap(act)
+}
+
+// Nothing is thrown before round 0, so a club can only be caught if it was thrown then or later.
+pub spec fn is_caught(act: Act, from: Int, throw: Throw, to: Int, round: Int) -> Bool {
+  delivers(act, from, throw, to)
+    and time(act, from) + duration(act, from, throw) <= time(act, to) + round * lap(act)
+}
+
+pub spec fn clubs_caught(act: Act, throws: [Throw], to: Int, round: Int) -> Int {
+  range_list(0, throws.size).count(from => is_caught(act, from, throws[from], to, round))
+}
+
+pub spec fn is_held_for(act: Act, club: StartingClub, slot: Int, round: Int) -> Bool {
+  club.juggler == owner(act, slot) and club.beat == round * act.period + beat(act, slot)
+}
+
+// On every beat from the first on, a juggler who throws has exactly one club for it, which they
+// either started with or caught, and a juggler with an empty hand has none.
+pub spec fn never_lacks_or_spares(act: Act, throws: [Throw], held: [StartingClub]) -> Bool {
+  every slot in 0..throws.size {
+    every round: Size {
+      held.count(club => is_held_for(act, club, slot, round))
+          + clubs_caught(act, throws, slot, round)
+        == if duration(act, slot, throws[slot]) > 0 { 1 } else { 0 }
+    }
+  }
 }
 
 pub spec fn land_apart(throws: [Throw]) -> Bool { throws.all_distinct(throw => throw.landing) }

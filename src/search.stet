@@ -58,6 +58,7 @@ pub fn Search.next(edit self) -> List<Throw>? {
       and (every slot in 0..throws.size { rules.keeps_limits(@act, slot, throws[slot]) })
   }
 
+  claim if result is some(throws) { rules.is_completion(@act, throws) }
   claim if result is some(throws) { rules.feeds_every_slot(@act, throws) }
   claim if result is some(throws) {
     rules.total_duration(@act, throws) == @act.clubs * rules.lap(@act)

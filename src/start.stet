@@ -1,6 +1,7 @@
 // Works out who holds which clubs before the first throw.
 import ./act { Act, Throw }
 import ./rules
+import ./theorems
 
 // The beat counts from the juggler's first, and may be beyond the first lap.
 pub data StartingClub { juggler: Size, beat: Size }
@@ -11,15 +12,42 @@ pub data StartingClub { juggler: Size, beat: Size }
 // laps, so the catcher starts with those three.
 pub fn clubs(act: Act, throws: [Throw]) -> List<StartingClub> {
   claim result.size == rules.total_laps(throws)
+  claim every club in result { club.juggler < act.jugglers.size }
+  claim if rules.is_completion(act, throws) { rules.never_lacks_or_spares(act, throws, result) }
 
   var held = List<StartingClub>()
-  for throw in throws {
+  for done, throw in throws {
+    invariant if rules.are_allowed(act, throws) {
+      every slot in 0..rules.slot_count(act) {
+        every round: Size {
+          held.count(club => rules.is_held_for(act, club, slot, round))
+            == throws[..done].count(each => each.landing == slot and round < each.laps)
+        }
+      }
+    }
+
     juggler = act.juggler_of(throw.landing)
     for lap in 0..throw.laps {
-      held.push(StartingClub { juggler, beat: lap * act.period + act.beat_of(throw.landing) })
+      invariant if rules.are_allowed(act, throws) {
+        every slot in 0..rules.slot_count(act) {
+          every round: Size {
+            held.count(club => rules.is_held_for(act, club, slot, round))
+              == throws[..done].count(each => each.landing == slot and round < each.laps)
+                + if throw.landing == slot and round < lap { 1 } else { 0 }
+          }
+        }
+      }
+
+      first = StartingClub { juggler, beat: lap * act.period + act.beat_of(throw.landing) }
+      proof if rules.are_allowed(act, throws) {
+        theorems.held_for_one_beat(act, first, throw.landing, lap)
+      }
+
+      held.push(first)
     }
   }
 
   held.sort_by(club => (club.juggler, club.beat))
+  proof if rules.is_completion(act, throws) { theorems.held_until_first_catch(act, throws) }
   held
 }

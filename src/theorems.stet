@@ -1,6 +1,7 @@
 // Why a throw for each slot, with no two landing together, makes a pattern that can be juggled.
 import ./act { Act, Throw }
 import ./rules { are_allowed, delivers, duration, land_apart, lap, owner, slot_count, time }
+import ./start { StartingClub }
 
 spec fn fills_every_slot(act: Act, throws: [Throw]) -> Bool {
   throws.size == slot_count(act) and are_allowed(act, throws) and land_apart(throws)
@@ -98,4 +99,85 @@ proof fn landings_cover_slots(act: Act, throws: [Throw]) {
   if throws.find_where(throw => throw.landing == throws.size - 1) is some(at) {
     landings_cover_slots(act, throws.without(at))
   }
+}
+
+// The converse of the two theorems above: every completion is of the kind that the search tries.
+pub proof fn completion_lands_apart(act: Act, throws: [Throw]) {
+  require rules.is_completion(act, throws)
+  claim land_apart(throws) and rules.total_laps(throws) == act.clubs
+
+  prove every late in 0..throws.size {
+    every early in 0..late { throws[early].landing != throws[late].landing }
+  } by {
+    pair_lands_apart(act, throws, early, late)
+  }
+
+  durations_add_up(act, throws)
+}
+
+proof fn pair_lands_apart(act: Act, throws: [Throw], early: Int, late: Int) {
+  require rules.is_completion(act, throws), 0 <= early < late < throws.size
+  claim throws[early].landing != throws[late].landing
+
+  to = throws[late].landing
+  delivers_to_landing(act, early, throws[early], to)
+  delivers_to_landing(act, late, throws[late], to)
+  both_count(act, throws, to, early, late, throws.size)
+}
+
+proof fn both_count(act: Act, throws: [Throw], to: Int, early: Int, late: Int, end: Int) {
+  require 0 <= early < late < throws.size, 0 <= end <= throws.size
+  claim range_list(0, end).count(from => delivers(act, from, throws[from], to))
+    >= (if early < end and delivers(act, early, throws[early], to) { 1 } else { 0 })
+      + (if late < end and delivers(act, late, throws[late], to) { 1 } else { 0 })
+
+  if end > 0 { both_count(act, throws, to, early, late, end - 1) }
+}
+
+pub proof fn held_for_one_beat(act: Act, club: StartingClub, landing: Int, laps: Int) {
+  require 0 <= landing < slot_count(act), rules.is_held_for(act, club, landing, laps)
+  claim every slot in 0..slot_count(act) {
+    every round: Size {
+      rules.is_held_for(act, club, slot, round) == (slot == landing and round == laps)
+    }
+  }
+}
+
+// A slot catches its first club after as many rounds as the throw that feeds it has laps.
+pub proof fn held_until_first_catch(act: Act, throws: [Throw]) {
+  require rules.is_completion(act, throws)
+  claim every slot in 0..throws.size {
+    every round: Size {
+      throws.count(each => each.landing == slot and round < each.laps)
+          + rules.clubs_caught(act, throws, slot, round)
+        == if duration(act, slot, throws[slot]) > 0 { 1 } else { 0 }
+    }
+  } by {
+    caught_or_awaited(act, throws, slot, round, throws.size)
+  }
+}
+
+proof fn caught_or_awaited(act: Act, throws: [Throw], to: Int, round: Int, end: Int) {
+  require are_allowed(act, throws), throws.size == slot_count(act)
+  require 0 <= to < throws.size, round >= 0, 0 <= end <= throws.size
+  claim throws[..end].count(each => each.landing == to and round < each.laps)
+      + range_list(0, end).count(from => rules.is_caught(act, from, throws[from], to, round))
+    == range_list(0, end).count(from => delivers(act, from, throws[from], to))
+
+  if end > 0 {
+    caught_or_awaited(act, throws, to, round, end - 1)
+    caught_after_laps(act, end - 1, throws[end - 1], to, round)
+  }
+}
+
+proof fn caught_after_laps(act: Act, from: Int, throw: Throw, to: Int, round: Int) {
+  require 0 <= from < slot_count(act), 0 <= to < slot_count(act), round >= 0
+  require rules.is_allowed(act, from, throw)
+  claim (throw.landing == to and round < throw.laps)
+    == (delivers(act, from, throw, to) and round < throw.laps)
+
+  claim rules.is_caught(act, from, throw, to, round)
+    == (delivers(act, from, throw, to) and round >= throw.laps)
+
+  delivers_to_landing(act, from, throw, to)
 }
