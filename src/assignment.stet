@@ -48,6 +48,11 @@ pub spec fn Assignment.admits(self, picks: [Pick]) -> Bool {
     }
 }
 
+pub spec fn Assignment.cost_of(self, picks: [Pick]) -> Int {
+  range_list(0, min(picks.size, @held.size))
+    .sum(row => if @is_row_open[row] { picks[row].cost } else { 0 })
+}
+
 pub spec fn Assignment.is_solved(self) -> Bool {
   every row in 0..@held.size {
     if @is_row_open[row] { @held[row] is not none }
@@ -128,6 +133,12 @@ pub fn Assignment.solve(edit self) -> Int? {
     @is_solved() and total == @held.sum(edge => edge?.cost else 0)
   }
 
+  claim if result is some(total) {
+    every picks: List<Pick> {
+      if @admits(picks) { total <= @cost_of(picks) }
+    }
+  }
+
   claim if result is none {
     every picks: List<Pick> { not @admits(picks) }
   }
@@ -139,6 +150,12 @@ pub fn Assignment.solve(edit self) -> Int? {
     }
 
     if @is_row_open[row] and @held[row] is none and not @place(row) { return none }
+  }
+
+  prove every picks: List<Pick> {
+    if @admits(picks) { @held.sum(edge => edge?.cost else 0) <= @cost_of(picks) }
+  } by {
+    held_is_lowest(self, picks)
   }
 
   @held.sum(edge => edge?.cost else 0)

@@ -303,3 +303,94 @@ proof fn markups_keep_cheapest(state: Assignment, first_row: Int, chain: Chain, 
     }
   }
 }
+
+// What a row gains by the picks, if each column has a weight.
+pub spec fn Assignment.gain(self, picks: [Pick], weights: [Int], row: Int) -> Int {
+  if 0 <= row < min(picks.size, @held.size) and @held[row] is some(own) {
+    (weights.get(picks[row].column) else 0) - (weights.get(own.column) else 0)
+  } else {
+    0
+  }
+}
+
+// How much more a row's pick costs than the edge that it holds.
+pub spec fn Assignment.extra_cost(self, picks: [Pick], row: Int) -> Int {
+  if 0 <= row < min(picks.size, @held.size) and @held[row] is some(own) {
+    picks[row].cost - own.cost
+  } else {
+    0
+  }
+}
+
+// Both arrangements use every open column once, so what one row gains, others lose.
+pub proof fn gains_cancel(state: Assignment, picks: [Pick], weights: [Int]) {
+  require state.is_solved(), state.admits(picks)
+  claim range_list(0, picks.size).sum(row => state.gain(picks, weights, row)) == 0
+
+  rows = range_list(0, picks.size)
+  picked = rows.map(row => Int(picks[row].column))
+  kept = rows.map(row => Int(state.held[row]?.column else picks[row].column))
+  prove every row in 0..picks.size { state.is_row_open[row] == state.is_column_open[kept[row]] }
+  prove kept.all_distinct(column => column)
+  weighs_the_same(picked, weights)
+  weighs_the_same(kept, weights)
+  gains_add_up(state, picks, weights, picked, kept, picks.size)
+}
+
+proof fn gains_add_up(
+  state: Assignment,
+  picks: [Pick],
+  weights: [Int],
+  picked: [Int],
+  kept: [Int],
+  end: Int,
+) {
+  require 0 <= end <= picked.size, picked.size == kept.size
+  require every row in 0..picked.size {
+    state.gain(picks, weights, row)
+      == (weights.get(picked[row]) else 0) - (weights.get(kept[row]) else 0)
+  }
+
+  claim range_list(0, end).sum(row => state.gain(picks, weights, row))
+    == picked[..end].sum(column => weights.get(column) else 0)
+      - kept[..end].sum(column => weights.get(column) else 0)
+
+  if end > 0 { gains_add_up(state, picks, weights, picked, kept, end - 1) }
+}
+
+proof fn weighs_the_same(columns: [Int], weights: [Int]) {
+  require columns.all_distinct(column => column),
+    every column in columns { 0 <= column < columns.size }
+  claim columns.sum(column => weights.get(column) else 0)
+    == range_list(0, columns.size).sum(column => weights.get(column) else 0)
+
+  if columns.size == 0 { return }
+  pigeonhole_in_range(columns, column => column, 0, columns.size)
+  prove any column in columns { column == columns.size - 1 }
+  if columns.find_where(column => column == columns.size - 1) is some(at) {
+    weighs_the_same(columns.without(at), weights)
+  }
+}
+
+pub proof fn extra_costs_add_up(state: Assignment, picks: [Pick], end: Int) {
+  require state.is_solved(), picks.size == state.held.size, 0 <= end <= picks.size
+  claim range_list(0, end).sum(row => state.extra_cost(picks, row))
+    == range_list(0, end).sum(row => if state.is_row_open[row] { picks[row].cost } else { 0 })
+      - state.held[..end].sum(edge => edge?.cost else 0)
+
+  if end > 0 { extra_costs_add_up(state, picks, end - 1) }
+}
+
+// No row's pick is cheaper once the prices are counted, and the prices cancel.
+proof fn held_is_lowest(state: Assignment, picks: [Pick]) {
+  require state.is_solved(), state.admits(picks)
+  claim state.held.sum(edge => edge?.cost else 0) <= state.cost_of(picks)
+
+  gains_cancel(state, picks, state.prices)
+  extra_costs_add_up(state, picks, picks.size)
+  sum_le(
+    range_list(0, picks.size),
+    row => state.gain(picks, state.prices, row),
+    row => state.extra_cost(picks, row),
+  )
+}
