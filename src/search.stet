@@ -27,6 +27,7 @@ pub type Search {
   claim @throws.size <= @routes.size and rules.are_allowed(@act, @throws)
   claim rules.land_apart(@throws) and every throw in @throws { @is_taken[throw.landing] }
   claim @laps_left == @act.clubs - rules.total_laps(@throws)
+  claim @lookahead.is_for(@routes)
 
 pub fn Search.new(act: Act) -> Search {
   claim result.act == act
