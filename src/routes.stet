@@ -22,7 +22,7 @@ spec fn is_useful(act: Act, slot: Int, throw: Throw) -> Bool {
 }
 
 // No throw that could be part of a completion is left out.
-spec fn is_complete(act: Act, slot: Int, routes: [Route]) -> Bool {
+pub spec fn is_complete(act: Act, slot: Int, routes: [Route]) -> Bool {
   every throw: Throw {
     if is_useful(act, slot, throw) {
       any route in routes { route.covers(throw) }

@@ -2,6 +2,8 @@
 //
 // The durations of a pattern add up to clubs * lap length. Since each slot is landed on once, the
 // gaps between slots cancel out of that sum, which leaves that the laps add up to the clubs.
+part proofs/search
+
 import ./act { Act, Throw }
 import ./lookahead { Lookahead }
 import ./routes { Route }
@@ -28,12 +30,17 @@ pub type Search {
   claim rules.land_apart(@throws) and every throw in @throws { @is_taken[throw.landing] }
   claim @laps_left == @act.clubs - rules.total_laps(@throws)
   claim @lookahead.is_for(@routes)
+  claim every slot in 0..@routes.size { routes.is_complete(@act, slot, @routes[slot]) }
+  claim @blank_ticks == ticks_to_fill(@act, @throws) and @blanks_left == blanks_after(@act, @throws)
 
 pub fn Search.new(act: Act) -> Search {
   claim result.act == act
 
   var blank_ticks = act.clubs * act.lap_ticks(), blanks_left = 0
   for slot in 0..act.slot_count() {
+    invariant blank_ticks == act.clubs * rules.lap(act) - fixed_ticks(act, slot)
+    invariant blanks_left == blanks_before(act, slot)
+
     if act.wish(slot).duration is some(fixed) { blank_ticks -= fixed } else { blanks_left += 1 }
   }
 
@@ -97,6 +104,12 @@ spec fn Search.may_choose(self, throw: Throw) -> Bool {
     and not @is_taken[throw.landing]
 }
 
+spec fn Search.could_complete(self, throw: Throw) -> Bool {
+  @may_choose(throw)
+    and throw.laps <= @laps_left
+    and if @throws.size + 1 == @routes.size { throw.laps == @laps_left }
+}
+
 fn Search.choose(edit self, throw: Throw) {
   proved require @may_choose(throw)
   claim @act == old @act
@@ -135,6 +148,10 @@ fn Search.take_back(edit self) -> Throw? {
 type Rank = (Int, Int, Bool, Int)
 
 fn rank(act: Act, slot: Size, throw: Throw, aim: Int) -> Rank {
+  claim result.0 == distance_from(act, slot, throw, aim)
+    and result.1 == rules.duration(act, slot, throw)
+  claim result.2 == is_a_pass(act, slot, throw) and result.3 == throw.landing
+
   duration = act.duration(slot, throw)
   is_pass = act.juggler_of(throw.landing) != act.juggler_of(slot)
   ((duration - aim).abs(), duration, is_pass, throw.landing)
@@ -145,14 +162,26 @@ fn rank(act: Act, slot: Size, throw: Throw, aim: Int) -> Rank {
 fn Search.choice_after(self, rejected: Throw?) -> Throw? {
   claim if result is some(throw) { @may_choose(throw) }
   claim if result is some(throw) and @throws.size + 1 == @routes.size { throw.laps == @laps_left }
+  claim if result is some(throw) { follows(@act, @throws, rejected, throw) }
+
+  // No throw that could be part of a completion is skipped.
+  claim every throw: Throw {
+    if @could_complete(throw) and follows(@act, @throws, rejected, throw) {
+      result is some(best) and not precedes(@act, @throws, throw, best)
+    }
+  }
 
   slot = @throws.size
   aim = if @blanks_left > 0 { @blank_ticks / @blanks_left } else { 0 }
+  prove aim == aim_after(@act, @throws)
   floor = rejected.map(throw => rank(@act, slot, throw, aim))
   distance = if floor is some(passed) { passed.0 } else { 0 }
   owed_laps = if slot == @act.slot_count() - 1 { @laps_left } else { 0 }
   var best: (Rank, Throw)? = none
-  for route in @routes[slot] {
+  for done, route in @routes[slot] {
+    invariant @is_ranked_choice(rejected, best)
+    invariant every seen in @routes[slot][..done] { @leads_route(rejected, best, seen) }
+
     fewest_laps = max(route.fewest_laps, owed_laps)
     most_laps = min(route.most_laps, @laps_left)
     if @is_taken[route.landing] or fewest_laps > most_laps { continue }
@@ -161,13 +190,25 @@ fn Search.choice_after(self, rejected: Throw?) -> Throw? {
     gap = @act.duration(slot, Throw { landing: route.landing, laps: 0 })
     below = (aim - distance - gap).floor_div(@act.lap_ticks())
     above = (aim + distance - gap).ceil_div(@act.lap_ticks())
-    for laps in [below - 1, below, above, above + 1] {
+    candidates = [below - 1, below, above, above + 1]
+    spec earlier = best
+    for tried, laps in candidates {
+      invariant @is_ranked_choice(rejected, best)
+      invariant if earlier is some((_, former)) { @leads(rejected, best, former) }
+      invariant every at in 0..tried {
+        @leads(rejected, best, clamped(route.landing, candidates[at], fewest_laps, most_laps))
+      }
+
       throw = Throw { landing: route.landing, laps: laps.clamp(fewest_laps, most_laps) }
       place = rank(@act, slot, throw, aim)
       if floor is some(passed) and place <= passed { continue }
       if best is some((leader, _)) and leader <= place { continue }
       best = (place, throw)
     }
+
+    proof candidates_suffice(
+      self, rejected, best, route, fewest_laps, most_laps, distance, below, above,
+    )
   }
 
   best.map(((_, throw)) => throw)

@@ -1,0 +1,136 @@
+// Why the search lists every completion once: it goes through them in one fixed order.
+part of search
+
+spec fn fixed_duration(act: Act, slot: Int) -> Int? {
+  wish = try act.jugglers[rules.owner(act, slot)].wishes.get(rules.beat(act, slot))
+  wish.duration.map(ticks => Int(ticks))
+}
+
+spec fn fixed_ticks(act: Act, end: Int) -> Int {
+  range_list(0, end).sum(slot => fixed_duration(act, slot) else 0)
+}
+
+spec fn blanks_before(act: Act, end: Int) -> Int {
+  range_list(0, end).count(slot => fixed_duration(act, slot) is none)
+}
+
+spec fn blanks_after(act: Act, path: [Throw]) -> Int {
+  blanks_before(act, rules.slot_count(act)) - blanks_before(act, path.size)
+}
+
+spec fn ticks_to_fill(act: Act, path: [Throw]) -> Int {
+  last =
+    path.last() else return act.clubs * rules.lap(act) - fixed_ticks(act, rules.slot_count(act))
+  slot = path.size - 1
+  ticks_to_fill(act, path[..slot])
+    - if fixed_duration(act, slot) is none { rules.duration(act, slot, last) } else { 0 }
+}
+
+// The aim depends only on the path, so it's the same each time that the search comes back to it.
+spec fn aim_after(act: Act, path: [Throw]) -> Int {
+  opaque
+  if blanks_after(act, path) > 0 { ticks_to_fill(act, path) / blanks_after(act, path) } else { 0 }
+}
+
+spec fn distance_from(act: Act, slot: Int, throw: Throw, aim: Int) -> Int {
+  max(rules.duration(act, slot, throw) - aim, aim - rules.duration(act, slot, throw))
+}
+
+spec fn is_a_pass(act: Act, slot: Int, throw: Throw) -> Bool {
+  rules.owner(act, throw.landing) != rules.owner(act, slot)
+}
+
+spec fn is_rank(place: Rank, act: Act, slot: Int, throw: Throw, aim: Int) -> Bool {
+  place.0 == distance_from(act, slot, throw, aim)
+    and place.1 == rules.duration(act, slot, throw)
+    and place.2 == is_a_pass(act, slot, throw)
+    and place.3 == throw.landing
+}
+
+// Whether the search tries a before b, as the next throw after the path.
+spec fn precedes(act: Act, path: [Throw], a: Throw, b: Throw) -> Bool {
+  (slot, aim) = (path.size, aim_after(act, path))
+  if distance_from(act, slot, a, aim) != distance_from(act, slot, b, aim) {
+    distance_from(act, slot, a, aim) < distance_from(act, slot, b, aim)
+  } else if rules.duration(act, slot, a) != rules.duration(act, slot, b) {
+    rules.duration(act, slot, a) < rules.duration(act, slot, b)
+  } else if is_a_pass(act, slot, a) != is_a_pass(act, slot, b) {
+    is_a_pass(act, slot, b)
+  } else {
+    a.landing < b.landing
+  }
+}
+
+spec fn follows(act: Act, path: [Throw], rejected: Throw?, throw: Throw) -> Bool {
+  if rejected is some(passed) { precedes(act, path, passed, throw) }
+}
+
+spec fn Search.is_ranked_choice(self, rejected: Throw?, best: (Rank, Throw)?) -> Bool {
+  if best is some((place, throw)) {
+    @could_complete(throw)
+      and follows(@act, @throws, rejected, throw)
+      and is_rank(place, @act, @throws.size, throw, aim_after(@act, @throws))
+  }
+}
+
+// The throw has been tried already, or the best so far ranks no later.
+spec fn Search.leads(self, rejected: Throw?, best: (Rank, Throw)?, throw: Throw) -> Bool {
+  if follows(@act, @throws, rejected, throw) {
+    best is some((_, leader)) and not precedes(@act, @throws, throw, leader)
+  }
+}
+
+spec fn Search.leads_route(self, rejected: Throw?, best: (Rank, Throw)?, route: Route) -> Bool {
+  every throw: Throw {
+    if route.covers(throw) and @could_complete(throw) { @leads(rejected, best, throw) }
+  }
+}
+
+spec fn clamped(landing: Size, laps: Int, fewest: Size, most: Size) -> Throw {
+  Throw { landing, laps: max(fewest, min(laps, most)) }
+}
+
+// A route's throws rank later the farther they are from the aim, so whatever leads the four
+// candidates leads them all.
+proof fn candidates_suffice(
+  state: Search,
+  rejected: Throw?,
+  best: (Rank, Throw)?,
+  route: Route,
+  fewest: Size,
+  most: Size,
+  distance: Int,
+  below: Int,
+  above: Int,
+) {
+  spec act = state.act
+  spec slot = state.throws.size
+  spec aim = aim_after(act, state.throws)
+  spec gap = rules.duration(act, slot, Throw { landing: route.landing, laps: 0 })
+
+  require distance
+    == if rejected is some(passed) { distance_from(act, slot, passed, aim) } else { 0 }
+  require below == (aim - distance - gap).floor_div(rules.lap(act))
+  require above == (aim + distance - gap).ceil_div(rules.lap(act))
+  require state.leads(rejected, best, clamped(route.landing, below - 1, fewest, most))
+  require state.leads(rejected, best, clamped(route.landing, below, fewest, most))
+  require state.leads(rejected, best, clamped(route.landing, above, fewest, most))
+  require state.leads(rejected, best, clamped(route.landing, above + 1, fewest, most))
+
+  claim every throw: Throw {
+    if throw.landing == route.landing and fewest <= throw.laps <= most {
+      state.leads(rejected, best, throw)
+    }
+  } by {
+    if throw.landing == route.landing
+        and fewest <= throw.laps <= most
+        and follows(act, state.throws, rejected, throw) {
+      ticks = rules.duration(act, slot, throw)
+      lower = clamped(route.landing, below - 1, fewest, most)
+      higher = clamped(route.landing, above + 1, fewest, most)
+      prove throw.laps <= below or throw.laps >= above
+      prove if throw.laps < below { ticks <= rules.duration(act, slot, lower) < aim - distance }
+      prove if throw.laps > above { ticks >= rules.duration(act, slot, higher) > aim + distance }
+    }
+  }
+}
