@@ -32,9 +32,26 @@ pub type Search {
   claim @lookahead.is_for(@routes)
   claim every slot in 0..@routes.size { routes.is_complete(@act, slot, @routes[slot]) }
   claim @blank_ticks == ticks_to_fill(@act, @throws) and @blanks_left == blanks_after(@act, @throws)
+  claim every slot in 0..@routes.size {
+    (if @is_taken[slot] {
+      any throw in @throws { throw.landing == slot }
+    })
+      and @lookahead.open_landings()[slot] == not @is_taken[slot]
+      and @lookahead.open_slots()[slot] == (slot >= @throws.size)
+  }
+
+// The throws are a completion that `next` has yet to return.
+pub spec fn Search.is_pending(self, throws: [Throw]) -> Bool {
+  rules.is_completion(@act, throws)
+    and not @is_finished
+    and (@throws.is_empty() or comes_after(@act, @throws, throws))
+}
 
 pub fn Search.new(act: Act) -> Search {
   claim result.act == act
+  claim every throws: List<Throw> {
+    result.is_pending(throws) == rules.is_completion(act, throws)
+  }
 
   var blank_ticks = act.clubs * act.lap_ticks(), blanks_left = 0
   for slot in 0..act.slot_count() {
@@ -76,17 +93,35 @@ pub fn Search.next(edit self) -> List<Throw>? {
     if start.clubs(@act, throws) returns held { held.size == @act.clubs }
   }
 
+  // Each call takes one of the pending completions, and leaves all the others pending.
+  claim if result is some(throws) {
+    (old self).is_pending(throws) and every other: List<Throw> {
+      @is_pending(other) == ((old self).is_pending(other) and other != throws)
+    }
+  } else {
+    every other: List<Throw> { not (old self).is_pending(other) and not @is_pending(other) }
+  }
+
   if @is_finished { return none }
   var rejected = @take_back()  // This resumes after the previous completion, if there was one.
   loop {
-    if @choice_after(rejected) is some(throw) {
+    invariant @act == old @act and not @is_finished and @throws.size < @routes.size
+    invariant every other: List<Throw> {
+      (old self).is_pending(other) == is_left(@act, @throws, rejected, other)
+    }
+
+    choice = @choice_after(rejected)
+    proof choice_skips_nothing(self, rejected, choice)
+    if choice is some(throw) {
       @choose(throw)
       if @throws.size == @act.slot_count() {
         proof theorems.every_slot_is_fed(@act, @throws)
         proof theorems.durations_add_up(@act, @throws)
+        proof full_path_is_listed_once(@act, @throws)
         return @throws
       }
 
+      proof lookahead_admits_completions(self)
       rejected = if @lookahead.may_take(@routes, @laps_left) { none } else { @take_back() }
     } else {
       rejected = @take_back()
@@ -129,7 +164,12 @@ fn Search.choose(edit self, throw: Throw) {
 
 // Undoes the latest choice, and returns it.
 fn Search.take_back(edit self) -> Throw? {
-  claim @act == old @act
+  claim @act == old @act and @is_finished == old @is_finished
+  claim if result is some(throw) {
+    @throws + [throw] == old @throws
+  } else {
+    @throws.is_empty() and (old @throws).is_empty()
+  }
 
   throw = try @throws.pop()
   slot = @throws.size

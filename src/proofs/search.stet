@@ -134,3 +134,115 @@ proof fn candidates_suffice(
     }
   }
 }
+
+// At the first slot where the throws leave the path, they do so by a throw that's tried later.
+spec fn comes_after(act: Act, path: [Throw], throws: [Throw]) -> Bool {
+  last = path.last() else return false
+  earlier = path[..path.size - 1]
+  comes_after(act, earlier, throws) or goes_on(act, earlier, last, throws)
+}
+
+// The throws begin with the path, and their next one hasn't been tried.
+spec fn goes_on(act: Act, path: [Throw], rejected: Throw?, throws: [Throw]) -> Bool {
+  path.size < throws.size
+    and path.is_prefix_of(throws)
+    and follows(act, path, rejected, throws[path.size])
+}
+
+// The throws are a completion that lies ahead of a search at this point.
+spec fn is_left(act: Act, path: [Throw], rejected: Throw?, throws: [Throw]) -> Bool {
+  rules.is_completion(act, throws)
+    and (comes_after(act, path, throws) or goes_on(act, path, rejected, throws))
+}
+
+proof fn choice_skips_nothing(state: Search, rejected: Throw?, choice: Throw?) {
+  spec act = state.act
+  spec path = state.throws
+
+  require path.size < state.routes.size
+  require if choice is some(throw) { follows(act, path, rejected, throw) }
+  require every throw: Throw {
+    if state.could_complete(throw) and follows(act, path, rejected, throw) {
+      choice is some(best) and not precedes(act, path, throw, best)
+    }
+  }
+
+  claim every throws: List<Throw> {
+    if rules.is_completion(act, throws) {
+      goes_on(act, path, rejected, throws)
+        == (choice is some(throw)
+          and ((path + [throw]).is_prefix_of(throws) or goes_on(act, path, throw, throws)))
+    }
+  } by {
+    if rules.is_completion(act, throws) and path.is_prefix_of(throws) {
+      next_throw_could_complete(state, throws)
+      if choice is some(throw) { ranks_never_tie(act, path, throw, throws[path.size]) }
+    }
+  }
+}
+
+proof fn ranks_never_tie(act: Act, path: [Throw], a: Throw, b: Throw) {
+  claim a == b or precedes(act, path, a, b) or precedes(act, path, b, a)
+}
+
+proof fn next_throw_could_complete(state: Search, throws: [Throw]) {
+  require rules.is_completion(state.act, throws)
+  require state.throws.is_prefix_of(throws), state.throws.size < throws.size
+  claim state.could_complete(throws[state.throws.size])
+
+  slot = state.throws.size
+  theorems.completion_lands_apart(state.act, throws)
+  prove throws == state.throws + [throws[slot]] + throws[slot + 1..]
+  prove rules.total_laps(throws)
+    == rules.total_laps(state.throws) + throws[slot].laps + rules.total_laps(throws[slot + 1..])
+}
+
+proof fn full_path_is_listed_once(act: Act, path: [Throw]) {
+  claim not comes_after(act, path, path)
+
+  prefix_is_not_passed(act, path, path)
+}
+
+proof fn prefix_is_not_passed(act: Act, path: [Throw], throws: [Throw]) {
+  require path.is_prefix_of(throws)
+  claim not comes_after(act, path, throws)
+
+  if path.size > 0 { prefix_is_not_passed(act, path[..path.size - 1], throws) }
+}
+
+proof fn lookahead_admits_completions(state: Search) {
+  claim every throws: List<Throw> {
+    if rules.is_completion(state.act, throws) and state.throws.is_prefix_of(throws) {
+      state.lookahead.admits(state.routes, throws)
+        and state.lookahead.open_laps(throws) == state.laps_left
+    }
+  } by {
+    if rules.is_completion(state.act, throws) and state.throws.is_prefix_of(throws) {
+      lookahead_admits(state, throws)
+    }
+  }
+}
+
+proof fn lookahead_admits(state: Search, throws: [Throw]) {
+  require rules.is_completion(state.act, throws), state.throws.is_prefix_of(throws)
+  claim state.lookahead.admits(state.routes, throws)
+  claim state.lookahead.open_laps(throws) == state.laps_left
+
+  theorems.completion_lands_apart(state.act, throws)
+  prove every throw in throws { throw.laps <= state.act.clubs }
+  prove every slot, throw in throws { state.is_taken[throw.landing] == (slot < state.throws.size) }
+  prove every slot, throw in throws {
+    any route in state.routes[slot] { route.covers(throw) }
+  }
+
+  open_laps_are_left(state, throws, throws.size)
+}
+
+proof fn open_laps_are_left(state: Search, throws: [Throw], end: Int) {
+  require throws.size == state.routes.size, 0 <= end <= throws.size
+  claim range_list(0, end)
+      .sum(slot => if state.lookahead.open_slots()[slot] { throws[slot].laps } else { 0 })
+    == rules.total_laps(throws[..end]) - rules.total_laps(throws[..min(end, state.throws.size)])
+
+  if end > 0 { open_laps_are_left(state, throws, end - 1) }
+}
