@@ -1,9 +1,10 @@
 import cli
 import io
 import system
-import ./act { Act }
+import ./act { Act, Throw }
 import ./obstacle
 import ./report
+import ./rules
 import ./search { Search }
 import ./sheet
 
@@ -45,29 +46,43 @@ fn print(text: Str) {
   io.write_stdout(text) catch e { fail Failure.lost_output(e) }
 }
 
+// Only proofs see `shown`, which is the completions that have been printed.
+fn print_total(act: ProofOnly<Act>, shown: ProofOnly<List<List<Throw>>>, count: Int) {
+  proved require shown.size == count and shown.all_distinct(throws => throws)
+  proved require every throws: List<Throw> { shown.has(throws) == rules.is_completion(act, throws) }
+
+  print(
+    if count == 1 {
+      "That is the only completion.\n"
+    } else {
+      "Those are all {count} completions.\n"
+    }
+  )
+}
+
 fn run(options: Options) {
   act = read_act(options.file)
   var search = Search.new(act), printed = 0
+  spec var shown = List<List<Throw>>()
   while search.next() is some(throws) {
+    invariant search.act == act and shown.size == printed and shown.all_distinct(each => each)
+    invariant every other: List<Throw> {
+      shown.has(other) == (rules.is_completion(act, other) and not search.is_pending(other))
+    }
+
     if printed == options.count and not options.all {
       print("There are more completions. To see them, use --count or --all.\n")
       return
     }
 
     printed += 1
+    spec shown = shown + [throws]
     print("Completion {printed}\n{report.pattern(act, throws)}\n")
     if not options.brief { print(report.instructions(act, throws)) }
   }
 
   if printed == 0 { fail Failure.no_completion(obstacle.explain(act)) }
-
-  print(
-    if printed == 1 {
-      "That is the only completion.\n"
-    } else {
-      "Those are all {printed} completions.\n"
-    }
-  )
+  print_total(proof_only(act), proof_only(shown), printed)
 }
 
 fn complain(exit_code: u8, message: Str) -> u8 {

@@ -1,11 +1,14 @@
 // Tells the coach why an act has no completion.
-import ./act { Act, Limits }
+import ./act { Act, Limits, Throw }
 import ./beats
 import ./lookahead { Lookahead }
 import ./routes { Route }
+import ./rules
 
-// Returns the most specific reason that it can find. The act must have no completion.
+// Returns the most specific reason that it can find.
 pub fn explain(act: Act) -> Text {
+  proved require every throws: List<Throw> { not rules.is_completion(act, throws) }
+
   open_routes = routes.all(act)
   if open_routes.find_where(choices => choices.is_empty()) is some(slot) {
     return why_no_throw_fits(act, slot)
