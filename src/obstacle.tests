@@ -40,15 +40,29 @@ test "says when the number of clubs is the trouble" {
     == "these throws and limits work with fewer clubs and with more, but not with 7"
 }
 
-test "a number of clubs that's suggested does work" (seed: u32) {
+// Returns the numbers of clubs in a range for which the act has a completion.
+fn workable(act: Act, from: Int, to: Int) -> List<Int> {
+  List
+    .filled_by(max(to - from + 1, 0), step => from + step)
+    .filter(clubs => not model.completions(Act { ..act, clubs }).is_empty())
+}
+
+test "a number of clubs that's suggested does work, and no nearer one does" (seed: u32) {
   act = model.small_act(seed)
   if not model.completions(act).is_empty() { return }
   text = explain(act)
-  if text.words().list() is [_, _, _, _, "need", "at", "least", count, ..]
-      | [_, _, _, _, "keep", "up", "at", "most", count, ..] {
-    clubs = count.to_int() else panic("not a count")
-    if clubs > 0 {
-      expect not model.completions(Act { ..act, clubs }).is_empty()
+  words = text.replace(",", "")
+  match words.words().list() {
+    [_, _, _, _, "need", "at", "least", count, ..] => {
+      fewest = count.to_int() else panic("not a count")
+      expect workable(act, 1, fewest) == [fewest]
     }
+    [_, _, _, _, "keep", "up", "at", "most", count, ..] => {
+      most = count.to_int() else panic("not a count")
+      expect workable(act, max(most, 1), act.clubs + 1) == if most > 0 { [most] } else { [] }
+    }
+    [_, _, _, _, "work", "with", "fewer", ..] => {}  // This one suggests no number.
+    // The other reasons don't depend on the number of clubs.
+    else => expect workable(act, 1, 6).is_empty()
   }
 }
