@@ -178,6 +178,7 @@ test "each way to fail has its exit code" with scenarios {
     expect run_command("", input: [0xff]) == refusal(2, "the sheet isn't UTF-8 text")
     expect run_command("", input: "clubs 3\nclubs 4")
       == refusal(2, "line 2: `clubs` is given twice")
+    expect run_command("", input: "") == refusal(2, "there's no `clubs` line")
     expect run_command("solo -n 0").exit_code == 2
     expect run_command("--help").stdout.contains("usage")
   })

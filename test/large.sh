@@ -36,3 +36,10 @@ expect_line 'club 1000000 for beat'
 troupe 100000 2 1 1 ''
 "$PROGRAM" sheet --all --brief > out
 expect_line 'Those are all 199998 completions.'
+
+# One throw more than a sheet may have is refused.
+troupe 3 1 1000001 1 ''
+code=0
+"$PROGRAM" sheet 2> out || code=$?
+[ "$code" = 2 ] || { echo "expected exit code 2, but got $code"; exit 1; }
+expect_line 'there are more than 1,000,000 throws'
