@@ -72,10 +72,7 @@ pub fn Assignment.new(size: Size, edges: [Edge]) -> Assignment {
   claim every edge in edges { edge.row < size and result.by_row[edge.row].has(edge) }
 
   var by_row = List.filled(size, List<Edge>()), by_column = List.filled(size, List<Edge>())
-  for done, edge in edges {
-    invariant by_row.size == size and by_column.size == size and are_indexed(by_row, by_column)
-    invariant every added in edges[..done] { added.row < size and by_row[added.row].has(added) }
-
+  for edge in edges {
     by_row[edge.row].push(edge)
     by_column[edge.column].push(edge)
   }
@@ -145,9 +142,6 @@ pub fn Assignment.solve(edit self) -> Int? {
 
   for row in 0..@held.size {
     invariant @has_problem_of(old self)
-    invariant every done in 0..row {
-      if @is_row_open[done] { @held[done] is not none }
-    }
 
     if @is_row_open[row] and @held[row] is none and not @place(row) { return none }
   }
@@ -199,6 +193,8 @@ fn Assignment.cheapest_chain(self, first_row: Size) -> Chain? {
 
   var reached = Frontier.new(@holders.size), row = first_row, base = 0
   loop {
+    // The passed columns have their final distances, and only this row's edges are yet to be
+    // offered.
     invariant @is_searching(first_row, reached.best, row, base)
 
     for done, edge in @by_row[row] {
@@ -206,9 +202,7 @@ fn Assignment.cheapest_chain(self, first_row: Size) -> Chain? {
       invariant @are_offered(reached.best, @by_row[row][..done], base)
 
       if not @is_column_open[edge.column] { continue }
-      spec before = reached.best
       reached.offer(base + @net_cost(edge), edge, @holders[edge.column] is not none)
-      proof offer_keeps_searching(self, first_row, before, reached.best, row, base, done)
     }
 
     spec before = reached.best
@@ -233,7 +227,6 @@ fn Assignment.reprice(edit self, first_row: ProofOnly<Size>, chain: Chain) {
   claim @can_move_along(first_row, chain.reached.best)
 
   for done, column in chain.reached.passed {
-    invariant @prices.size == (old @prices).size
     invariant every at in 0..@prices.size {
       @prices[at]
         == (old @prices)[at]
@@ -264,7 +257,6 @@ fn Assignment.move_along(
   loop {
     invariant has_passed(best, column) and @can_move_along(first_row, best)
     invariant @holders[column] is none
-    invariant @has_problem_of(old self)
     invariant every row in 0..@held.size { (@held[row] is none) == ((old @held)[row] is none) }
 
     edge = best[column]?.edge else panic("each column on the path was reached")

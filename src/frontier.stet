@@ -84,7 +84,6 @@ pub fn Frontier.pass_nearest(edit self) -> (Int, Size)? {
 
   loop {
     invariant @best == old @best and @passed == old @passed
-    invariant is_queue_of(@queue.items(), @best)
 
     (distance, _, column) = try @queue.pop((a, b) => a < b)
     nearest = @best[column] else panic("a queued column was reached")

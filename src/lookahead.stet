@@ -65,17 +65,7 @@ fn priced(routes: [List<Route>], cost: fn(Route) -> Int) -> Assignment {
       }
     }
 
-    for done, route in choices {
-      invariant every slot in 0..row {
-        every other in routes[slot] {
-          edges.has(Edge { row: slot, column: other.landing, cost: cost(other) })
-        }
-      }
-
-      invariant every other in choices[..done] {
-        edges.has(Edge { row, column: other.landing, cost: cost(other) })
-      }
-
+    for route in choices {
       edges.push(Edge { row, column: route.landing, cost: cost(route) })
     }
   }
@@ -149,11 +139,8 @@ fn Lookahead.swaps(self, routes: [List<Route>]) -> List<List<Swap>> {
 
   var swaps = List.filled(routes.size, List<Swap>())
   for slot, edge in @fewest.held {
-    invariant @lists_swaps(routes, swaps, slot)
-
     held = edge else continue
     for done, route in routes[slot] {
-      invariant @lists_swaps(routes, swaps, slot)
       invariant every other in routes[slot][..done] {
         @lists_route(swaps[held.column], held, other)
       }

@@ -65,7 +65,8 @@ fn run(options: Options) {
   var search = Search.new(act), printed = 0
   spec var shown = List<List<Throw>>()
   while search.next() is some(throws) {
-    invariant search.act == act and shown.size == printed and shown.all_distinct(each => each)
+    // What's been printed is each completion that's no longer pending, once.
+    invariant shown.size == printed and shown.all_distinct(each => each)
     invariant every other: List<Throw> {
       shown.has(other) == (rules.is_completion(act, other) and not search.is_pending(other))
     }

@@ -133,49 +133,6 @@ spec fn Assignment.is_cheapest_chain(self, first_row: Int, chain: Chain) -> Bool
     and chain.distance == distance_to(chain.reached.best, chain.free_column)
 }
 
-proof fn offer_keeps_searching(
-  state: Assignment,
-  first_row: Int,
-  before: [Approach?],
-  after: [Approach?],
-  row: Int,
-  base: Int,
-  at: Int,
-) {
-  require state.is_waiting(first_row), state.is_searching(first_row, before, row, base)
-  require 0 <= row < state.held.size, 0 <= at < state.by_row[row].size
-
-  spec edge = state.by_row[row][at]
-  spec distance = base + net(edge, state.prices)
-
-  require state.is_column_open[edge.column], before.size == state.held.size
-  require state.are_offered(before, state.by_row[row][..at], base)
-  require if before[edge.column] is some(known) and known.distance <= distance {
-    after == before
-  } else {
-    after.size == before.size
-      and after[edge.column] is some(new)
-      and new.distance == distance
-      and new.edge == edge
-      and not new.is_passed
-      and after == before.with_item_at(edge.column, new)
-  }
-
-  claim state.is_searching(first_row, after, row, base)
-  claim state.are_offered(after, state.by_row[row][..at + 1], base)
-
-  prove every column in 0..after.size { has_passed(after, column) == has_passed(before, column) }
-  prove every other in 0..after.size {
-    state.has_got_to(first_row, after, other) == state.has_got_to(first_row, before, other)
-      and if state.has_got_to(first_row, before, other) {
-        state.base_of(after, other) == state.base_of(before, other)
-      }
-  }
-
-  prove state.are_approaches(first_row, after)
-  prove state.has_explored(first_row, after, row)
-}
-
 proof fn pass_keeps_searching(
   state: Assignment,
   first_row: Int,
@@ -205,14 +162,6 @@ proof fn pass_keeps_searching(
   }
 
   prove every other in 0..after.size { state.base_of(after, other) == state.base_of(before, other) }
-  prove every other in 0..after.size {
-    state.has_got_to(first_row, after, other)
-      == (state.has_got_to(first_row, before, other) or state.holders[column] == other)
-  }
-
-  prove state.are_approaches(first_row, after)
-  prove state.has_explored(first_row, after, state.holders[column] else -1)
-  prove splits_at(after, distance_to(after, column))
 }
 
 // Hall's condition fails: the holders of the passed columns can only use those, and so can the
@@ -292,12 +241,13 @@ proof fn markups_keep_cheapest(state: Assignment, first_row: Int, chain: Chain, 
     }
   }
 
-  best = chain.reached.best
+  // A row that the search got to has no edge below this cost. The edge that it holds has just this
+  // cost, and so does any of its edges that's the approach to a passed column.
   prove every row in 0..state.held.size {
-    if state.has_got_to(first_row, best, row) {
+    if state.has_got_to(first_row, chain.reached.best, row) {
       every edge in state.by_row[row] {
         if state.is_column_open[edge.column] {
-          net(edge, prices) >= chain.distance - state.base_of(best, row)
+          net(edge, prices) >= chain.distance - state.base_of(chain.reached.best, row)
         }
       }
     }
@@ -330,8 +280,6 @@ pub proof fn gains_cancel(state: Assignment, picks: [Pick], weights: [Int]) {
   rows = range_list(0, picks.size)
   picked = rows.map(row => Int(picks[row].column))
   kept = rows.map(row => Int(state.held[row]?.column else picks[row].column))
-  prove every row in 0..picks.size { state.is_row_open[row] == state.is_column_open[kept[row]] }
-  prove kept.all_distinct(column => column)
   weighs_the_same(picked, weights)
   weighs_the_same(kept, weights)
   gains_add_up(state, picks, weights, picked, kept, picks.size)
@@ -366,7 +314,6 @@ proof fn weighs_the_same(columns: [Int], weights: [Int]) {
 
   if columns.size == 0 { return }
   pigeonhole_in_range(columns, column => column, 0, columns.size)
-  prove any column in columns { column == columns.size - 1 }
   if columns.find_where(column => column == columns.size - 1) is some(at) {
     weighs_the_same(columns.without(at), weights)
   }

@@ -19,23 +19,6 @@ proof fn throws_are_picks(state: Lookahead, routes: [List<Route>], throws: List<
   claim state.fewest.admits(by_laps(throws)) and state.most.admits(by_negated_laps(throws))
   claim state.fewest.cost_of(by_laps(throws)) == state.open_laps(throws)
   claim state.most.cost_of(by_negated_laps(throws)) == -state.open_laps(throws)
-
-  costs_are_laps(state, throws, throws.size)
-}
-
-proof fn costs_are_laps(state: Lookahead, throws: [Throw], end: Int) {
-  require 0 <= end <= throws.size, throws.size == state.open_slots().size
-
-  spec laps =
-    range_list(0, end).sum(slot => if state.open_slots()[slot] { throws[slot].laps } else { 0 })
-  claim range_list(0, end)
-      .sum(row => if state.fewest.is_row_open[row] { by_laps(throws)[row].cost } else { 0 })
-    == laps
-  claim range_list(0, end)
-      .sum(row => if state.most.is_row_open[row] { by_negated_laps(throws)[row].cost } else { 0 })
-    == -laps
-
-  if end > 0 { costs_are_laps(state, throws, end - 1) }
 }
 
 spec fn has_swap(swaps: [Swap], landing: Int, extra_laps: Int) -> Bool {
@@ -124,20 +107,6 @@ proof fn throw_keeps_stride(
   route = routes[slot].first_where(route => route.covers(throws[slot])) else return
   extra_laps = route.fewest_laps - held.cost
   prove stride.explains_swap(held.column, route.landing, extra_laps)
-  if route.most_laps > route.fewest_laps {
-    prove stride.explains_swap(held.column, route.landing, extra_laps + 1)
-    neighbors_differ(
-      (stride.levels.get(held.column) else 0)
-        + extra_laps
-        - (stride.levels.get(route.landing) else 0),
-      stride.laps,
-    )
-  }
-}
-
-proof fn neighbors_differ(laps: Int, stride: Int) {
-  require stride > 1
-  claim laps.floor_mod(stride) != 0 or (laps + 1).floor_mod(stride) != 0
 }
 
 proof fn multiples_add(a: Int, b: Int, stride: Int) {

@@ -192,22 +192,12 @@ proof fn next_throw_could_complete(state: Search, throws: [Throw]) {
 
   slot = state.throws.size
   theorems.completion_lands_apart(state.act, throws)
-  prove throws == state.throws + [throws[slot]] + throws[slot + 1..]
   prove rules.total_laps(throws)
     == rules.total_laps(state.throws) + throws[slot].laps + rules.total_laps(throws[slot + 1..])
 }
 
 proof fn full_path_is_listed_once(act: Act, path: [Throw]) {
   claim not comes_after(act, path, path)
-
-  prefix_is_not_passed(act, path, path)
-}
-
-proof fn prefix_is_not_passed(act: Act, path: [Throw], throws: [Throw]) {
-  require path.is_prefix_of(throws)
-  claim not comes_after(act, path, throws)
-
-  if path.size > 0 { prefix_is_not_passed(act, path[..path.size - 1], throws) }
 }
 
 proof fn lookahead_admits_completions(state: Search) {
@@ -229,11 +219,6 @@ proof fn lookahead_admits(state: Search, throws: [Throw]) {
   claim state.lookahead.open_laps(throws) == state.laps_left
 
   theorems.completion_lands_apart(state.act, throws)
-  prove every throw in throws { throw.laps <= state.act.clubs }
-  prove every slot, throw in throws { state.is_taken[throw.landing] == (slot < state.throws.size) }
-  prove every slot, throw in throws {
-    any route in state.routes[slot] { route.covers(throw) }
-  }
 
   open_laps_are_left(state, throws, throws.size)
 }
