@@ -71,24 +71,44 @@ are written as `3`, `3.5`, `10/3` or `3+1/3`.
 
 ## What's proved, and what's tested
 
-It's proved, for any act, that in every completion that the search returns:
+The proofs start from the act once its sheet has been read, and stop before the text is laid out.
+They cover any act, of any size.
+
+It's proved that in every completion that's printed:
 
 - Every throwing slot receives exactly one club, and an empty hand receives none.
 - The durations add up to the number of clubs times the period, and the list of starting clubs has
   exactly the requested number.
 - Every duration and catcher that the coach fixed is kept.
 - Every throw is within the limits of its thrower and its catcher.
+- Each starting club is with the right juggler, for the right beat. From the first beat on, whoever
+  throws has exactly one club for it, held from the start or caught, and an empty hand has none.
+
+It's also proved that:
+
+- The search misses no completion, and returns none twice. So "no completion" is only said when
+  there is none, and "those are all" gives the true number.
+- A juggler's hands take turns, starting with the one that the act names.
 
 These are only tested:
 
-- Reading the sheet, printing a completion, and the reason that's given when there is none.
-- That no completion is missed or repeated. Generated small acts are compared with a brute-force
-  model. (It's proved that every usable throw is offered to the search.)
-- That the starting clubs are in the right hands, and the instructions work. Simulated performers
-  act out the printed text.
+- Reading the sheet, and printing the patterns. Generated acts of up to six slots are written as
+  sheets and run through the command, and its output is compared with a brute-force model.
+- The cards: the hands that they name, who each club comes from, and the clubs' numbers. They're
+  compared with the sheet and the printed pattern, and simulated performers act them out.
+- The reason that's given when there is no completion, the order of the completions, the line that
+  says there are more, and the exit codes.
+- That the command finishes, and doesn't crash. The proofs say nothing about a run that doesn't.
+  Overflows and indexes that the compiler can't rule out are checked as it runs. The search is tried
+  on generated acts of 12 to 60 slots that are known to have a completion.
 - Speed. Twenty jugglers with `max 5` and 100 blanks each take under a second. Time grows with at
   least the square of the number of slots, and so does memory if there are no limits: 1,000 such
   blanks take 4 seconds and 200 MB. The search backtracks, so a contrived act could take far longer.
 
+One shortcut isn't proved in itself: finding that the possible numbers of clubs go up in steps. A
+proved check confirms it each time before a branch is dropped, so a slip there can't lose a
+completion.
+
 The rules are stated in src/rules.stet. src/routes.stet solves the landing congruences,
-src/search.stet picks the throws, and src/lookahead.stet steers it away from dead ends.
+src/search.stet picks the throws, and src/lookahead.stet steers it away from dead ends. The lemmas
+are in src/theorems.stet and src/proofs/.
