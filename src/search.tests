@@ -53,8 +53,7 @@ fn can_fill(clubs: Int, jugglers: Int, period: Int, limits: Str) -> Bool {
     text.add(";juggler J{index};{limits};throws{" ?".repeat(period)}")
   }
 
-  var search = Search.new(sheet.parse(text.replace(";", "\n")))
-  search.next() is not none
+  has_completion(sheet.parse(text.replace(";", "\n")))
 }
 
 test "sees at once that a large act has too few or too many clubs" {
@@ -66,6 +65,40 @@ test "sees at once that the passes can't come out even" {
   expect can_fill(each(6, 8), 2, 99, "selfs 3;passes 4")
   expect not can_fill(7, 2, 99, "selfs 3;passes 4")
   expect can_fill(7, 2, 100, "selfs 3;passes 4")
+}
+
+// Jugglers who have the same limits, and only pass to each other.
+data Group { name: Text, size: Int, selfs: Text, passes: Text, is_ring: Bool = false }
+
+// However these trade passes, they keep up three clubs each.
+fn beginners(size: Int) -> Group { Group { name: "Beginner", size, selfs: "3", passes: "3" } }
+
+fn act_of_groups(clubs: Int, period: Int, groups: [Group]) -> Act {
+  var text = "clubs {clubs}"
+  for group in groups {
+    names = List.filled_by(group.size, index => "{group.name}{index}")
+    for index, name in names {
+      partners = if group.is_ring { names[(index + 1) % group.size] } else { names.join(" ") }
+      text.add(";juggler {name};selfs {group.selfs};passes {group.passes};partners {partners}")
+      text.add(";throws{" ?".repeat(period)}")
+    }
+  }
+
+  sheet.parse(text.replace(";", "\n"))
+}
+
+fn has_completion(act: Act) -> Bool {
+  var search = Search.new(act)
+  search.next() is not none
+}
+
+test "doesn't go through every way for the beginners to pass, when the others are stuck" {
+  ring = Group { name: "Expert", size: 4, selfs: "3", passes: "5..6", is_ring: true }
+  expect has_completion(act_of_groups(35, 7, [beginners(6), ring]))
+
+  // The three can't keep up ten clubs, since that would take one pass alone.
+  trio = Group { name: "Expert", size: 3, selfs: "3", passes: "4" }
+  expect not has_completion(act_of_groups(40, 1, [beginners(10), trio]))
 }
 
 // Narrow limits leave gaps between the possible numbers of clubs, which `small_act` seldom does.
