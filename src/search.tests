@@ -101,6 +101,27 @@ test "doesn't go through every way for the beginners to pass, when the others ar
   expect not has_completion(act_of_groups(40, 1, [beginners(10), trio]))
 }
 
+// Ten beginners can pass in millions of ways on each beat, so this only ends if the search doesn't
+// multiply their choices by the experts' dead ends.
+test "a group that can't affect the others doesn't stop an act from being answered" (seed: u32) {
+  var rng = random.new(seed)
+  experts = Group {
+    name: "Expert",
+    size: rng.between(2, 3),
+    selfs: ["3", "2..3", "3..4"][rng.below(3)],
+    passes: ["4", "5", "6", "5..6"][rng.below(4)],
+    is_ring: rng.chance(0.3),
+  }
+
+  period = rng.between(1, 3)
+  var groups: List<Group> = [beginners(10), experts]
+  rng.shuffle(edit groups)
+  for clubs in 2 * experts.size..=6 * experts.size {
+    expect has_completion(act_of_groups(30 + clubs, period, groups))
+      == has_completion(act_of_groups(clubs, period, [experts]))
+  }
+}
+
 // Narrow limits leave gaps between the possible numbers of clubs, which `small_act` seldom does.
 test "misses no completion when the limits are narrow" {
   (jugglers, period) = each((2, 3), (2, 4), (3, 2), (4, 1), (4, 2))
