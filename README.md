@@ -103,7 +103,9 @@ These are only tested:
   on generated acts of 12 to 60 slots that are known to have a completion.
 - Speed. Twenty jugglers with `max 5` and 100 blanks each take under a second. Time grows with at
   least the square of the number of slots, and so does memory if there are no limits: 1,000 such
-  blanks take 4 seconds and 200 MB. The search backtracks, so a contrived act could take far longer.
+  blanks take 4 seconds and 200 MB. The search backtracks, and remembers its dead ends in up to
+  250 MB more. Narrow limits can still make it slow: a rare act of ten jugglers takes seconds, and
+  one of over twenty can take minutes or longer.
 
 One shortcut isn't proved in itself: finding that the possible numbers of clubs go up in steps. A
 proved check confirms it each time before a branch is dropped, so a slip there can't lose a

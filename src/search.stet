@@ -11,6 +11,14 @@ import ./rules
 import ./start
 import ./theorems
 
+// All that the rest of a pattern depends on, whichever throws led up to it.
+data Position { slot: Size, is_taken: List<Bool>, laps_left: Int }
+
+// Dead ends only save time, so they're forgotten before they fill the machine's memory. Each takes
+// a byte for every slot, and some overhead.
+const max_dead_end_bytes = 250_000_000
+const overhead_bytes = 150
+
 pub type Search {
   pub readonly act: Act,
   routes: List<List<Route>>,
@@ -20,6 +28,7 @@ pub type Search {
   laps_left: Int,
   blank_ticks: Int,  // what the durations that are still to be chosen have to add up to
   blanks_left: Int,
+  dead_ends: Set<Position> = Set(),  // those that got past the lookahead
   is_finished: Bool = false,
 }
   claim @routes.size == rules.slot_count(@act) and @is_taken.size == @routes.size
@@ -39,6 +48,7 @@ pub type Search {
       and @lookahead.open_landings()[slot] == not @is_taken[slot]
       and @lookahead.open_slots()[slot] == (slot >= @throws.size)
   }
+  claim every position in @dead_ends { is_dead_end(@act, position) }
 
 // The throws are a completion that `next` has yet to return.
 pub spec fn Search.is_pending(self, throws: [Throw]) -> Bool {
@@ -104,10 +114,19 @@ pub fn Search.next(edit self) -> List<Throw>? {
 
   if @is_finished { return none }
   var rejected = @take_back()  // This resumes after the previous completion, if there was one.
+  var kept = @throws.size      // This many throws are still those of that completion.
   loop {
     invariant @act == old @act and not @is_finished and @throws.size < @routes.size
     invariant every other: List<Throw> {
       (old self).is_pending(other) == is_left(@act, @throws, rejected, other)
+    }
+
+    invariant kept <= @throws.size and every other: List<Throw> {
+      if kept < @throws.size
+          and rules.is_completion(@act, other)
+          and @throws[..kept + 1].is_prefix_of(other) {
+        (old self).is_pending(other)
+      }
     }
 
     choice = @choice_after(rejected)
@@ -121,16 +140,61 @@ pub fn Search.next(edit self) -> List<Throw>? {
         return @throws
       }
 
-      proof lookahead_admits_completions(self)
-      rejected = if @lookahead.may_take(@routes, @laps_left) { none } else { @take_back() }
+      rejected = if @may_go_on() { none } else { @take_back() }
     } else {
+      // If these throws had led to a completion, it would have been returned by now.
+      if @throws.size > kept {
+        proof prefix_is_not_passed(@act, @throws)
+        @remember_dead_end()
+      }
+
       rejected = @take_back()
+      kept = min(kept, @throws.size)
       if rejected is none { break }
     }
   }
 
   @is_finished = true
   none
+}
+
+fn Search.position(self) -> Position {
+  Position { slot: @throws.size, is_taken: @is_taken, laps_left: @laps_left }
+}
+
+spec fn Search.is_stuck(self) -> Bool {
+  every throws: List<Throw> {
+    not (rules.is_completion(@act, throws) and @throws.is_prefix_of(throws))
+  }
+}
+
+// Returns false only if no completion begins with the throws so far.
+fn Search.may_go_on(edit self) -> Bool {
+  claim @act == old @act and @throws == old @throws and @is_finished == old @is_finished
+  claim result or @is_stuck()
+
+  position = @position()
+  if @dead_ends.has(position) {
+    proof dead_end_is_stuck(self, position)
+    return false
+  }
+
+  proof lookahead_admits_completions(self)
+  @lookahead.may_take(@routes, @laps_left)
+}
+
+// Jugglers can often trade throws in very many ways that all leave the same position.
+fn Search.remember_dead_end(edit self) {
+  proved require @is_stuck()
+  claim @act == old @act and @throws == old @throws and @is_finished == old @is_finished
+
+  position = @position()
+  proof stuck_is_dead_end(self, position)
+  if @dead_ends.size >= max_dead_end_bytes / (@is_taken.size + overhead_bytes) {
+    @dead_ends.clear()
+  }
+
+  @dead_ends.put(position)
 }
 
 spec fn Search.may_choose(self, throw: Throw) -> Bool {

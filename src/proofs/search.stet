@@ -231,3 +231,77 @@ proof fn open_laps_are_left(state: Search, throws: [Throw], end: Int) {
 
   if end > 0 { open_laps_are_left(state, throws, end - 1) }
 }
+
+proof fn prefix_is_not_passed(act: Act, path: [Throw]) {
+  claim every throws: List<Throw> {
+    if path.is_prefix_of(throws) { not comes_after(act, path, throws) }
+  }
+
+  if path.size > 0 { prefix_is_not_passed(act, path[..path.size - 1]) }
+}
+
+// These throws, for the slots from the position on, would make a completion of any that led to it.
+spec fn finishes(act: Act, position: Position, rest: [Throw]) -> Bool {
+  position.slot + rest.size == rules.slot_count(act)
+    and rules.land_apart(rest)
+    and rules.total_laps(rest) == position.laps_left
+    and every at, throw in rest {
+      rules.is_allowed(act, position.slot + at, throw)
+        and position.is_taken.get(throw.landing) == false
+    }
+}
+
+spec fn is_dead_end(act: Act, position: Position) -> Bool {
+  opaque
+  every rest: List<Throw> { not finishes(act, position, rest) }
+}
+
+spec fn Search.is_at(self, position: Position) -> Bool {
+  position.slot == @throws.size
+    and position.is_taken == @is_taken
+    and position.laps_left == @laps_left
+}
+
+proof fn dead_end_is_stuck(state: Search, position: Position) {
+  require state.is_at(position), is_dead_end(state.act, position)
+  claim state.is_stuck()
+
+  unfold is_dead_end(state.act, position)
+  prove every throws: List<Throw> {
+    not (rules.is_completion(state.act, throws) and state.throws.is_prefix_of(throws))
+  } by {
+    if rules.is_completion(state.act, throws) and state.throws.is_prefix_of(throws) {
+      completion_finishes(state, position, throws)
+    }
+  }
+}
+
+proof fn completion_finishes(state: Search, position: Position, throws: [Throw]) {
+  require state.is_at(position)
+  require rules.is_completion(state.act, throws), state.throws.is_prefix_of(throws)
+  claim finishes(state.act, position, throws[position.slot..])
+
+  theorems.completion_lands_apart(state.act, throws)
+  prove throws == state.throws + throws[position.slot..]
+}
+
+proof fn stuck_is_dead_end(state: Search, position: Position) {
+  require state.is_at(position), state.is_stuck()
+  claim is_dead_end(state.act, position)
+
+  unfold is_dead_end(state.act, position)
+  prove every rest: List<Throw> { not finishes(state.act, position, rest) } by {
+    if finishes(state.act, position, rest) { finish_completes(state, position, rest) }
+  }
+}
+
+proof fn finish_completes(state: Search, position: Position, rest: [Throw]) {
+  require state.is_at(position), finishes(state.act, position, rest)
+  claim rules.is_completion(state.act, state.throws + rest)
+
+  prove rules.land_apart(state.throws + rest)
+  prove rules.are_allowed(state.act, state.throws + rest)
+
+  theorems.every_slot_is_fed(state.act, state.throws + rest)
+  theorems.durations_add_up(state.act, state.throws + rest)
+}
