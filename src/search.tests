@@ -31,6 +31,16 @@ test "finds the well-known siteswaps, the most even first" {
   expect solo_patterns(4, 9, [Wish { duration: 4 }, Wish { duration: 3 }]).is_empty()
 }
 
+test "a blank gets the duration nearest to the average, even if that's a fraction" {
+  // The average is 3+2/3, however finely a limit that never matters divides the beat.
+  limit = each("9", "9.5", "9.2")
+  text = "clubs 11;juggler A;max {limit};throws ?;juggler B;throws ?;juggler C;throws ?"
+  act = sheet.parse(text.replace(";", "\n"))
+  var search = Search.new(act)
+  first = as_tosses(act, search.next() else panic("no completion was found"))
+  expect first.map(toss => toss.duration / act.ticks_per_beat) == [4, 3, 4]
+}
+
 test "lists each completion that the model finds, once" (seed: u32) {
   act = model.small_act(seed)
   expect in_order(all_completions(act)) == in_order(model.completions(act))
