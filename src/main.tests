@@ -1,6 +1,6 @@
 // These tests run the real main on a simulated machine.
 import server/scenarios { CommandResult, run_command, start_command }
-import ./model { Toss, in_order }
+import ./model { Toss }
 import ./paper
 import ./performers
 
@@ -122,7 +122,7 @@ test "from the sheet's text to the printed text, it gives the model's completion
       printed.push(paper.read_pattern(act, rows))
     }
 
-    expect result.exit_code == 0 and in_order(printed) == in_order(expected)
+    expect result.exit_code == 0 and printed == model.in_promised_order(act, expected)
     expect blocks.last() == match expected.size {
       1 => "That is the only completion.\n"
       else => "Those are all {expected.size} completions.\n"

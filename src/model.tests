@@ -74,8 +74,20 @@ fn some_span(edit rng: random.Rng, ticks: Int) -> Span {
   Span { low, high: maybe_ticks(edit rng, 0.3, 2 * ticks, 5 * ticks) }
 }
 
-pub fn in_order(patterns: List<List<Toss>>) -> List<List<(Int, Int)>> {
-  patterns.map(tosses => tosses.map(toss => (toss.catcher, toss.duration))).sorted()
+// Sorts completions as NOTES.md says: beat by beat, by how near each blank is to the average that's
+// still needed, and then the shorter throw, a self, and the catcher who's first on the sheet.
+pub fn in_promised_order(act: Act, patterns: List<List<Toss>>) -> List<List<Toss>> {
+  count = act.jugglers.size
+  patterns.sorted_by(tosses => List.filled_by(tosses.size, slot => {
+    blanks = List
+      .filled_by(tosses.size - slot, step => slot + step)
+      .filter(later => act.jugglers[later % count].wishes[later / count].duration is none)
+
+    // This is the distance from the average times the number of blanks, which keeps it exact.
+    toss = tosses[slot]
+    distance = blanks.sum(blank => toss.duration - tosses[blank].duration).abs()
+    (distance, toss.duration, toss.catcher != slot % count, toss.catcher)
+  }))
 }
 
 // Tries every duration and catcher in every slot. A completion lists its tosses beat by beat.

@@ -1,6 +1,6 @@
 import random
 import ./act { Juggler, Limits, Wish }
-import ./model { Toss, in_order }
+import ./model { Toss }
 import ./planted
 import ./sheet
 
@@ -41,9 +41,9 @@ test "a blank gets the duration nearest to the average, even if that's a fractio
   expect first.map(toss => toss.duration / act.ticks_per_beat) == [4, 3, 4]
 }
 
-test "lists each completion that the model finds, once" (seed: u32) {
+test "lists each completion that the model finds, once and in the promised order" (seed: u32) {
   act = model.small_act(seed)
-  expect in_order(all_completions(act)) == in_order(model.completions(act))
+  expect all_completions(act) == model.in_promised_order(act, model.completions(act))
 }
 
 test "many of the small acts have completions, and many have none" {
@@ -143,7 +143,7 @@ test "misses no completion when the limits are narrow" {
   }
 
   act = sheet.parse(text.replace(";", "\n"))
-  expect in_order(all_completions(act)) == in_order(model.completions(act))
+  expect all_completions(act) == model.in_promised_order(act, model.completions(act))
 }
 
 test "completes an act of a real size that's known to have a completion" (seed: u32) {
@@ -162,5 +162,5 @@ test "lists the model's completions for eight blanks in an act of a real size" (
   blanks = rng.sample(List.filled_by(12, step => (first + step) % tosses.size), 8)
   act = planted.with_blanks(open_act, tosses, blanks)
   found = all_completions(act)
-  expect found.has(tosses) and in_order(found) == in_order(model.completions(act))
+  expect found.has(tosses) and found == model.in_promised_order(act, model.completions(act))
 }
