@@ -25,7 +25,8 @@
 - A limit that isn't entered doesn't apply, so a blank may become a very short pass or a very long
   throw. A fixed 0 counts as a self, so `selfs 2..4` rules it out.
 - Blanks are filled beat by beat, each with the duration nearest to the average that's still needed.
-  A tie goes to the shorter throw, and then to a self. So even patterns tend to come first.
+  A tie goes to the shorter throw, then to a self, and then to the catcher who's first on the sheet.
+  So even patterns tend to come first.
 - Rotations of a pattern are different completions. A completion needn't have a pass in it, unless
   the sheet asks for one.
 - Everyone starts on their first beat, straight into the pattern, so a hand may start with several

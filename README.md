@@ -24,8 +24,8 @@ That sheet is:
 and the output begins:
 
     Completion 1
-      Ann  4.5>Ben  3        4
-      Ben  3        3.5>Ann  3
+      Ann  4.5>Ben  2.5>Ben  4
+      Ben  3.5>Ann  3.5>Ann  3
 
       Ann starts with 4 clubs
         right hand  club 1 for beat 1, club 3 for beat 3
@@ -33,10 +33,10 @@ and the output begins:
       and repeats
         beat  hand   club from  throw
         1     right  Ann        pass 4.5 to Ben's right hand
-        2     left   Ann        self 3 to your right hand
+        2     left   Ben        pass 2.5 to Ben's left hand
         3     right  Ben        self 4 to your right hand
         4     left   Ann        pass 4.5 to Ben's left hand
-        5     right  Ann        self 3 to your left hand
+        5     right  Ben        pass 2.5 to Ben's right hand
         6     left   Ben        self 4 to your left hand
 
 It prints three completions, unless you give `--count N` or `--all`. `--brief` prints only the

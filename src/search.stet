@@ -249,6 +249,7 @@ fn Search.take_back(edit self) -> Throw? {
 }
 
 // Orders a slot's throws, with no ties: nearest to the aim, then lower, then a self before a pass.
+// The aim, and distances from it, are in half ticks.
 type Rank = (Int, Int, Bool, Int)
 
 fn rank(act: Act, slot: Size, throw: Throw, aim: Int) -> Rank {
@@ -258,7 +259,7 @@ fn rank(act: Act, slot: Size, throw: Throw, aim: Int) -> Rank {
 
   duration = act.duration(slot, throw)
   is_pass = act.juggler_of(throw.landing) != act.juggler_of(slot)
-  ((duration - aim).abs(), duration, is_pass, throw.landing)
+  ((2 * duration - aim).abs(), duration, is_pass, throw.landing)
 }
 
 // Returns the next slot's best throw of those that rank after the rejected one. Aiming at the
@@ -276,7 +277,10 @@ fn Search.choice_after(self, rejected: Throw?) -> Throw? {
   }
 
   slot = @throws.size
-  aim = if @blanks_left > 0 { @blank_ticks / @blanks_left } else { 0 }
+
+  // Rounded up to a half tick, the average ranks whole ticks just as it would if it were exact,
+  // since a tie goes to the shorter throw.
+  aim = if @blanks_left > 0 { (2 * @blank_ticks).ceil_div(@blanks_left) } else { 0 }
   prove aim == aim_after(@act, @throws)
   floor = rejected.map(throw => rank(@act, slot, throw, aim))
   distance = if floor is some(passed) { passed.0 } else { 0 }
@@ -292,8 +296,8 @@ fn Search.choice_after(self, rejected: Throw?) -> Throw? {
 
     // A route's next throw is one of the two just outside that distance, on either side of the aim.
     gap = @act.duration(slot, Throw { landing: route.landing, laps: 0 })
-    below = (aim - distance - gap).floor_div(@act.lap_ticks())
-    above = (aim + distance - gap).ceil_div(@act.lap_ticks())
+    below = (aim - distance - 2 * gap).floor_div(2 * @act.lap_ticks())
+    above = (aim + distance - 2 * gap).ceil_div(2 * @act.lap_ticks())
     candidates = [below - 1, below, above, above + 1]
     spec earlier = best
     for tried, laps in candidates {

@@ -29,11 +29,15 @@ spec fn ticks_to_fill(act: Act, path: [Throw]) -> Int {
 // The aim depends only on the path, so it's the same each time that the search comes back to it.
 spec fn aim_after(act: Act, path: [Throw]) -> Int {
   opaque
-  if blanks_after(act, path) > 0 { ticks_to_fill(act, path) / blanks_after(act, path) } else { 0 }
+  if blanks_after(act, path) > 0 {
+    (2 * ticks_to_fill(act, path)).ceil_div(blanks_after(act, path))
+  } else {
+    0
+  }
 }
 
 spec fn distance_from(act: Act, slot: Int, throw: Throw, aim: Int) -> Int {
-  max(rules.duration(act, slot, throw) - aim, aim - rules.duration(act, slot, throw))
+  max(2 * rules.duration(act, slot, throw) - aim, aim - 2 * rules.duration(act, slot, throw))
 }
 
 spec fn is_a_pass(act: Act, slot: Int, throw: Throw) -> Bool {
@@ -110,8 +114,8 @@ proof fn candidates_suffice(
 
   require distance
     == if rejected is some(passed) { distance_from(act, slot, passed, aim) } else { 0 }
-  require below == (aim - distance - gap).floor_div(rules.lap(act))
-  require above == (aim + distance - gap).ceil_div(rules.lap(act))
+  require below == (aim - distance - 2 * gap).floor_div(2 * rules.lap(act))
+  require above == (aim + distance - 2 * gap).ceil_div(2 * rules.lap(act))
   require state.leads(rejected, best, clamped(route.landing, below - 1, fewest, most))
   require state.leads(rejected, best, clamped(route.landing, below, fewest, most))
   require state.leads(rejected, best, clamped(route.landing, above, fewest, most))
@@ -129,8 +133,13 @@ proof fn candidates_suffice(
       lower = clamped(route.landing, below - 1, fewest, most)
       higher = clamped(route.landing, above + 1, fewest, most)
       prove throw.laps <= below or throw.laps >= above
-      prove if throw.laps < below { ticks <= rules.duration(act, slot, lower) < aim - distance }
-      prove if throw.laps > above { ticks >= rules.duration(act, slot, higher) > aim + distance }
+      prove if throw.laps < below {
+        2 * ticks <= 2 * rules.duration(act, slot, lower) < aim - distance
+      }
+
+      prove if throw.laps > above {
+        2 * ticks >= 2 * rules.duration(act, slot, higher) > aim + distance
+      }
     }
   }
 }
