@@ -40,6 +40,11 @@ test "says when the number of clubs is the trouble" {
     == "these throws and limits work with fewer clubs and with more, but not with 7"
 }
 
+test "doesn't suggest fewer clubs when only empty hands would do" {
+  pair = "juggler A;selfs 0;passes 3;throws ?;juggler B;selfs 0;passes 3;throws ?"
+  expect reason("clubs 5;{pair}") == "these throws and limits work with more clubs, but not with 5"
+}
+
 // Returns the numbers of clubs in a range for which the act has a completion.
 fn workable(act: Act, from: Int, to: Int) -> List<Int> {
   List
