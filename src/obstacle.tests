@@ -52,8 +52,17 @@ fn workable(act: Act, from: Int, to: Int) -> List<Int> {
     .filter(clubs => not model.completions(Act { ..act, clubs }).is_empty())
 }
 
-test "a number of clubs that's suggested does work, and no nearer one does" (seed: u32) {
-  act = model.small_act(seed)
+// In these tests, the gaps between the numbers that work are far smaller than 20.
+fn works_with_more(act: Act) -> Bool {
+  for clubs in act.clubs + 1..=act.clubs + 20 {
+    if not model.completions(Act { ..act, clubs }).is_empty() { return true }
+  }
+
+  false
+}
+
+// Whatever the reason says about other numbers of clubs has to be true.
+fn check_reason(act: Act) {
   if not model.completions(act).is_empty() { return }
   text = explain(act)
   words = text.replace(",", "")
@@ -66,8 +75,27 @@ test "a number of clubs that's suggested does work, and no nearer one does" (see
       most = count.to_int() else panic("not a count")
       expect workable(act, max(most, 1), act.clubs + 1) == if most > 0 { [most] } else { [] }
     }
-    [_, _, _, _, "work", "with", "fewer", ..] => {}  // This one suggests no number.
+    [_, _, _, _, "work", "with", ..] => {
+      if text.contains("fewer") { expect not workable(act, 1, act.clubs - 1).is_empty() }
+      if text.contains("more") { expect works_with_more(act) }
+    }
     // The other reasons don't depend on the number of clubs.
     else => expect workable(act, 1, 6).is_empty()
   }
+}
+
+test "a number of clubs that's suggested does work, and no nearer one does" (seed: u32) {
+  check_reason(model.small_act(seed))
+}
+
+// Narrow limits leave gaps between the possible numbers of clubs, which `small_act` seldom does.
+test "the reason is true when the limits are narrow" {
+  (jugglers, period) = each((2, 1), (2, 2), (2, 3), (3, 1))
+  limits = "selfs {each("0", "0..1", "1", "2")};passes {each("1", "2", "3..4")}"
+  var text = "clubs {each(1..=7)}"
+  for index in 0..jugglers {
+    text.add(";juggler J{index};{limits};throws{" ?".repeat(period)}")
+  }
+
+  check_reason(sheet.parse(text.replace(";", "\n")))
 }
