@@ -77,6 +77,9 @@ fn wrong_clubs(act: Act, open_routes: [List<Route>]) -> Text {
     "these throws and limits need at least {fewest} clubs, not {act.clubs}"
   } else if act.clubs > most {
     "these throws and limits keep up at most {most.with_noun("club", "clubs")}, not {act.clubs}"
+  } else if fewest == 0 {
+    // Every hand may be empty, which says nothing about any real number of clubs below this one.
+    "these throws and limits work with more clubs, but not with {act.clubs}"
   } else {
     "these throws and limits work with fewer clubs and with more, but not with {act.clubs}"
   }
