@@ -199,6 +199,8 @@ fn Assignment.cheapest_chain(self, first_row: Size) -> Chain? {
 
     for done, edge in @by_row[row] {
       invariant @is_searching(first_row, reached.best, row, base)
+
+      // When this loop ends, every edge of the row has been offered too.
       invariant @are_offered(reached.best, @by_row[row][..done], base)
 
       if not @is_column_open[edge.column] { continue }

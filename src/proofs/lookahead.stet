@@ -72,6 +72,8 @@ proof fn totals_keep_stride(
 
   picks = by_laps(throws)
   throws_are_picks(state, routes, throws)
+
+  // Both arrangements use every open landing once, so their components and levels add up the same.
   assignment.gains_cancel(state.fewest, picks, stride.components)
   assignment.gains_cancel(state.fewest, picks, stride.levels)
   assignment.extra_costs_add_up(state.fewest, picks, picks.size)
@@ -103,7 +105,6 @@ proof fn throw_keeps_stride(
   claim keeps_stride(state.fewest, by_laps(throws), stride, slot)
 
   held = state.fewest.held[slot] else return
-  prove any route in routes[slot] { route.covers(throws[slot]) }
   route = routes[slot].first_where(route => route.covers(throws[slot])) else return
   extra_laps = route.fewest_laps - held.cost
   prove stride.explains_swap(held.column, route.landing, extra_laps)

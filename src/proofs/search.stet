@@ -199,10 +199,7 @@ proof fn next_throw_could_complete(state: Search, throws: [Throw]) {
   require state.throws.is_prefix_of(throws), state.throws.size < throws.size
   claim state.could_complete(throws[state.throws.size])
 
-  slot = state.throws.size
   theorems.completion_lands_apart(state.act, throws)
-  prove rules.total_laps(throws)
-    == rules.total_laps(state.throws) + throws[slot].laps + rules.total_laps(throws[slot + 1..])
 }
 
 proof fn full_path_is_listed_once(act: Act, path: [Throw]) {
@@ -275,7 +272,6 @@ proof fn dead_end_is_stuck(state: Search, position: Position) {
   require state.is_at(position), is_dead_end(state.act, position)
   claim state.is_stuck()
 
-  unfold is_dead_end(state.act, position)
   prove every throws: List<Throw> {
     not (rules.is_completion(state.act, throws) and state.throws.is_prefix_of(throws))
   } by {
@@ -298,7 +294,6 @@ proof fn stuck_is_dead_end(state: Search, position: Position) {
   require state.is_at(position), state.is_stuck()
   claim is_dead_end(state.act, position)
 
-  unfold is_dead_end(state.act, position)
   prove every rest: List<Throw> { not finishes(state.act, position, rest) } by {
     if finishes(state.act, position, rest) { finish_completes(state, position, rest) }
   }
@@ -307,9 +302,6 @@ proof fn stuck_is_dead_end(state: Search, position: Position) {
 proof fn finish_completes(state: Search, position: Position, rest: [Throw]) {
   require state.is_at(position), finishes(state.act, position, rest)
   claim rules.is_completion(state.act, state.throws + rest)
-
-  prove rules.land_apart(state.throws + rest)
-  prove rules.are_allowed(state.act, state.throws + rest)
 
   theorems.every_slot_is_fed(state.act, state.throws + rest)
   theorems.durations_add_up(state.act, state.throws + rest)
