@@ -80,7 +80,7 @@ It's proved that in every completion that's printed:
 - The durations add up to the number of clubs times the period, and the list of starting clubs has
   exactly the requested number.
 - Every duration and catcher that the coach fixed is kept.
-- Every throw is within the limits of its thrower and its catcher.
+- Every throw is within its thrower's limits, and every pass is within its catcher's `catches`.
 - Each starting club is with the right juggler, for the right beat. From the first beat on, whoever
   throws has exactly one club for it, held from the start or caught, and an empty hand has none.
 
