@@ -1,24 +1,7 @@
 # Notes
 
 ## Open questions
-- **Do a juggler's limits cover the passes that they catch?** SPEC.md says that nobody is "given a
-  throw" beyond their limits. Here `max`, `selfs` and `passes` limit what a juggler throws, and a
-  separate limit, `catches`, covers the passes that are thrown to them. So a juggler with `max 3`
-  and no `catches` may be sent a 5.
-- **What if a fixed throw is beyond its juggler's limits?** It can be neither changed nor given, so
-  there is no completion.
-- **May a blank become an empty hand (a 0)?** Here a blank is a throwing slot, so it gets a club,
-  unless the coach starts that juggler's `selfs` at 0. So `selfs 0` allows empty hands, though a
-  coach could mean just "no selfs".
-- **Should `selfs` rule out a 0 that the coach fixed?** Here it counts as a self, so `3 3 0` with
-  `selfs 2..4` has no completion. Widening that to `0..4` lets blanks be 0s and 1s too. The
-  alternative is that an empty hand isn't a throw, and no limit applies to it.
-- **Should there be a shortest pass by default?** Here a limit that isn't entered doesn't apply, so
-  a blank may become a pass of half a beat, or a very long throw.
-- **Must a completion have a pass in it?** Here it needn't, unless the sheet asks for one. Two
-  jugglers on the same beat with six clubs and only blanks are first given a cascade each.
-- **Is there a limit to the clubs that a hand starts with?** Here there's none, so `9 1` starts with
-  four in one hand. The alternative is a lead-in of other throws.
+None.
 
 ## Rules that must always hold
 1. Every throwing slot receives exactly one club, and an empty hand receives none.
@@ -28,8 +11,21 @@
 5. Performers who take their starting clubs and follow their instructions always have a club to
    throw, and never have one left over.
 6. No completion is missed or listed twice, so "no completion" means that there is none.
+7. A fixed empty hand is never ruled out by a limit, and never lets a blank go beyond one.
 
 ## Other rules
+- An empty hand isn't a throw, so no limit applies to a 0 that the coach fixed (`0`, `0s`, or `0>`
+  with the juggler's own name). A 0 can't be passed.
+- Any other fixed throw that's beyond a limit means that there's no completion.
+- The reason that's given for no completion never blames the limits for a fixed empty hand, and the
+  numbers of clubs that it names allow for one.
+- A blank may be an empty hand only if its juggler's `selfs` starts at 0. So `selfs 0` allows empty
+  hands, and `selfs ..4` doesn't.
+- `max`, `selfs` and `passes` limit what a juggler throws. Only `catches` limits what's passed to
+  them.
+- A limit that isn't entered doesn't apply. There's no shortest pass by default, a completion needn't
+  have a pass, and a hand may start with any number of clubs.
+- The search has no time limit.
 - Each juggler throws one club a beat, at the same tempo as the rest. There are no multiplexes, and
   no throws from both hands at once.
 - An offset of a whole beat or more is refused, since rotating that juggler's throws says the same.
