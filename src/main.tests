@@ -101,6 +101,38 @@ test "a juggler whose `partners` line has no names is given no passes" with scen
   })
 }
 
+test "a limit isn't lost after a comment that ends with a lone CR" with scenarios {
+  with_tool(() => {
+    expect all_patterns("clubs 3\njuggler Ann # beginner\rmax 4\nthrows ? ?\n")
+      == "Completion 1\n  Ann  3  3\n\nCompletion 2\n  Ann  2  4\n\nCompletion 3\n  Ann  4  2\n\n"
+        + "Those are all 3 completions.\n"
+  })
+}
+
+test "a sheet may mix its line breaks" with scenarios {
+  text = "clubs 6 # a\rjuggler Ann # b\u{2028}max 4 # c\u{2029}selfs 3 # d\u{85}"
+    + "throws ?p ? # e\u{b}juggler Ben # f\u{c}selfs 2..4 # g\r\npasses 3 # h\nthrows ? ?s\r"
+
+  expected = """
+    Completion 1
+      Ann  3>Ben  3
+      Ben  3>Ann  3
+
+    Completion 2
+      Ann  2>Ben  3
+      Ben  3>Ann  4
+
+    Completion 3
+      Ann  4>Ben  3
+      Ben  3>Ann  2
+
+    Those are all 3 completions.
+
+    """
+
+  with_tool(() => { expect all_patterns(text) == expected })
+}
+
 test "from the sheet's text to the printed text, it gives the model's completions" (
   seed: u32,
   spelling: u32,
@@ -181,6 +213,13 @@ test "each way to fail has its exit code" with scenarios {
     expect run_command("", input: "") == refusal(2, "there's no `clubs` line")
     expect run_command("solo -n 0").exit_code == 2
     expect run_command("--help").stdout.contains("usage")
+  })
+}
+
+test "a message's line number counts each line break once" with scenarios {
+  with_tool(() => {
+    expect run_command("", input: "clubs 3\r\njuggler Ann\r\r\nmax 4\u{2028}hand up\nthrows ?\n")
+      == refusal(2, "line 5: `hand` is `right` or `left`")
   })
 }
 
