@@ -5,7 +5,10 @@ import random
 import ./act { Act, Span, Wish }
 import ./model { Toss }
 
-// Returns a sheet for the act. The seed picks the spellings, and the order of each juggler's lines.
+pub const line_breaks = ["\n", "\r\n", "\r", "\u{b}", "\u{c}", "\u{85}", "\u{2028}", "\u{2029}"]
+
+// Returns a sheet for the act. The seed picks the spellings, the line breaks, and the order of each
+// juggler's lines.
 pub fn sheet(act: Act, seed: u32) -> Text {
   var rng = random.new(seed), lines = List<Text>()
   for index, juggler in act.jugglers {
@@ -16,7 +19,16 @@ pub fn sheet(act: Act, seed: u32) -> Text {
   }
 
   lines.insert(rng.between(0, lines.size), "clubs {act.clubs}")
-  lines.map(line => line + ["\n", "\r\n", "\n\n\t", " # max 1\n"][rng.below(4)]).join("")
+  lines.map(line => line + line_ending(edit rng)).join("")
+}
+
+fn line_ending(edit rng: random.Rng) -> Text {
+  end = line_breaks[rng.below(line_breaks.size)]
+  match rng.below(3) {
+    0 => end
+    1 => "{end}{end}\t"
+    else => " # max 1{end}"
+  }
 }
 
 fn juggler_lines(edit rng: random.Rng, act: Act, index: Size) -> List<Text> {

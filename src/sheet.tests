@@ -1,3 +1,5 @@
+import ./paper { line_breaks }
+
 const full_sheet = """
   clubs 7  # the trailing comment
 
@@ -87,6 +89,53 @@ test "says what's wrong with a juggler's line" {
     .ends_with("` isn't a throw such as 3, 3p, 3>Ben, ?, ?s, ?p or ?>Ben")
   expect complaint_about("offset 1/1009;max 1/1013")
     == "4: with `1/1013`, the fractions divide a beat into more than 1,000,000 parts"
+}
+
+// What follows the text of a line: perhaps a comment, and then one of the `line_breaks`.
+data Ending { comment: Text?, line_break: u8 }
+
+fn Ending.text(self) -> Text {
+  end = line_breaks[Int(@line_break) % line_breaks.size]
+  var comment = @comment else return end
+  for other in line_breaks { comment = comment.replace(other, " ") }
+  "#{comment}{end}"
+}
+
+// Indenting each line keeps a CR apart from the LF that ends an empty line after it.
+fn with_endings(lines: [Str], endings: [Ending]) -> Text {
+  List.filled_by(lines.size, index => " {lines[index]}{endings[index].text()}").join("")
+}
+
+test "a sheet means the same with any line breaks, and any comments before them" (
+  endings: [Ending; 14],
+) {
+  expect parse(with_endings(full_sheet.lines(), endings)) == parse(full_sheet)
+}
+
+fn mistaken_line(sheet: Str) -> Int? {
+  _ = parse(sheet) catch mistake { return mistake.line }
+  none
+}
+
+test "a mistake has the same line number with any line breaks" (endings: [Ending; 14]) {
+  for index in 0..endings.size {
+    var lines = full_sheet.lines()
+    lines[index] = "oops"
+    expect mistaken_line(with_endings(lines, endings)) == index + 1
+  }
+}
+
+test "two line breaks in a row count as two, unless they make a CR LF" {
+  (first, second) = (each(line_breaks), each(line_breaks))
+  number = if first == "\r" and second == "\n" { 2 } else { 3 }
+  expect complaint("clubs 3{first}{second}clubs 4") == "{number}: `clubs` is given twice"
+}
+
+// Some of these are next to a line break in Unicode, and some have one of its bytes in UTF-8.
+test "nothing but a line break ends a comment" {
+  other =
+    each("\t", "\u{e}", "\u{1e}", "\u{84}", "\u{86}", "Å", "…", "\u{2027}", "\u{202a}", "\u{a028}")
+  expect parse("{full_sheet} # {other}max 1") == parse(full_sheet)
 }
 
 test "a damaged sheet is read or refused, with no panic" (position: u16, new_text: Text, cut: u8) {
