@@ -12,6 +12,7 @@ None.
    throw, and never have one left over.
 6. No completion is missed or listed twice, so "no completion" means that there is none.
 7. A fixed empty hand is never ruled out by a limit, and never lets a blank go beyond one.
+8. A sheet means the same whichever line breaks it uses.
 
 ## Other rules
 - An empty hand isn't a throw, so no limit applies to a 0 that the coach fixed (`0`, `0s`, or `0>`
@@ -34,7 +35,8 @@ None.
   So even patterns tend to come first.
 - Rotations of a pattern are different completions.
 - Names have to match exactly, in their case and in how an accent is encoded.
-- A line ends at LF or CR LF. A lone CR doesn't end a line, or a comment.
+- A line, and any comment on it, ends at LF, CR LF, a lone CR, vertical tab, form feed, U+0085, U+2028
+  or U+2029. A sheet may mix them. The line numbers in messages count each as one break, CR LF too.
 - Everyone starts on their first beat, straight into the pattern, so a hand may start with several
   clubs, or be waiting for its first. Clubs are numbered by juggler, and then by first throw.
 - With an odd period, the instructions cover two rounds, since the hands swap.

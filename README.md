@@ -46,7 +46,8 @@ there's none, 2 for a mistake in the sheet or the options, and 3 if the output c
 ## The sheet
 
 A sheet has a `clubs` line, and a `juggler NAME` line for each performer. A name is one word, and
-`#` starts a comment. Of the lines below a juggler, only `throws` is required.
+`#` starts a comment. Any mix of line breaks will do, as in text that's pasted from another program.
+Of the lines below a juggler, only `throws` is required.
 
 | Line | Meaning |
 |-|-|
@@ -93,7 +94,8 @@ It's also proved that:
 These are only tested:
 
 - Reading the sheet, and printing the patterns. Generated acts of up to six slots are written as
-  sheets and run through the command, and its output is compared with a brute-force model.
+  sheets, with any mix of line breaks, and run through the command, and its output is compared with
+  a brute-force model.
 - The cards: the hands that they name, who each club comes from, and the clubs' numbers. They're
   compared with the sheet and the printed pattern, and simulated performers act them out.
 - The reason that's given when there is no completion, the order of the completions, the line that

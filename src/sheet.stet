@@ -15,7 +15,8 @@ type Section { heading: Line, lines: List<Line> }
 type Context { names: List<Str>, ticks_per_beat: Count }
 
 pub fn parse(text: Str) -> Act {
-  lines = split_lines(text)
+  plain_text = with_line_feeds(text)
+  lines = split_lines(plain_text)
   clubs = read_clubs(lines)
   sections = group_by_juggler(lines)
   context = Context { names: read_names(sections), ticks_per_beat: common_denominator(lines) }
@@ -47,6 +48,16 @@ fn Line.only_value(self) -> Str {
 
 fn Line.hand(self) -> Hand {
   Hand.from_name(@only_value()) else fail @mistake("`hand` is `right` or `left`")
+}
+
+// Makes each line break an LF. CR LF goes first, so that it counts as one break and not two.
+fn with_line_feeds(text: Str) -> Text {
+  var plain_text = text.replace("\r\n", "\n")
+  for line_break in ["\r", "\u{b}", "\u{c}", "\u{85}", "\u{2028}", "\u{2029}"] {
+    plain_text = plain_text.replace(line_break, "\n")
+  }
+
+  plain_text
 }
 
 fn split_lines(text: Str) -> List<Line> {
