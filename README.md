@@ -70,6 +70,9 @@ are written as `3`, `3.5`, `10/3` or `3+1/3`.
 | `3.5p` | `?p` | any other juggler |
 | | `?` | anyone |
 
+An empty hand isn't a throw, so you can fix a `0` whatever that juggler's limits are. It can't be
+passed, and it allows nothing more in the blanks.
+
 ## What's proved, and what's tested
 
 The proofs start from the act once its sheet has been read, and stop before the text is laid out.
@@ -82,6 +85,7 @@ It's proved that in every completion that's printed:
   exactly the requested number.
 - Every duration and catcher that the coach fixed is kept.
 - Every throw is within its thrower's limits, and every pass is within its catcher's `catches`.
+  A 0 that the coach fixed isn't a throw.
 - Each starting club is with the right juggler, for the right beat. From the first beat on, whoever
   throws has exactly one club for it, held from the start or caught, and an empty hand has none.
 

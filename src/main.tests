@@ -101,6 +101,82 @@ test "a juggler whose `partners` line has no names is given no passes" with scen
   })
 }
 
+test "a fixed empty hand is allowed below the juggler's `selfs`" with scenarios {
+  expected = """
+    Completion 1
+      Ann  3  3  0
+
+      Ann starts with 2 clubs
+        right hand  club 1 for beat 1
+        left hand   club 2 for beat 2
+      and repeats
+        beat  hand   club from  throw
+        1     right  Ann        self 3 to your left hand
+        2     left   Ann        self 3 to your right hand
+        3     right  -          empty hand
+        4     left   Ann        self 3 to your right hand
+        5     right  Ann        self 3 to your left hand
+        6     left   -          empty hand
+
+    That is the only completion.
+
+    """
+
+  with_tool(() => {
+    expect run_command("", input: "clubs 2\njuggler Ann\nselfs 2..4\nthrows 3 3 0\n")
+      == CommandResult { stdout: expected }
+    expect all_patterns("clubs 1;juggler Ann;selfs 3;throws 0s 0>Ann ?")
+      == "Completion 1\n  Ann  0  0  3\n\nThat is the only completion.\n"
+  })
+}
+
+test "a fixed empty hand allows nothing more in the blanks" with scenarios {
+  limits = "selfs 2..4;passes 3..4"
+  text = "clubs 5;juggler Ann;{limits};throws 3>Ben ? 0;juggler Ben;{limits};throws ? ? ?"
+  expected = """
+    Completion 1
+      Ann  3>Ben  3  0
+      Ben  3>Ann  3  3
+
+    Completion 2
+      Ann  3>Ben  3  0
+      Ben  3>Ann  4  2
+
+    Completion 3
+      Ann  3>Ben  3>Ben  0
+      Ben  3>Ann  3>Ann  3
+
+    Completion 4
+      Ann  3>Ben  4>Ben  0
+      Ben  3>Ann  3>Ann  2
+
+    Completion 5
+      Ann  3>Ben  3  0
+      Ben  2      3  4>Ann
+
+    Completion 6
+      Ann  3>Ben  3>Ben  0
+      Ben  2      3>Ann  4>Ann
+
+    Completion 7
+      Ann  3>Ben  2      0
+      Ben  4      3>Ann  3
+
+    Completion 8
+      Ann  3>Ben  2  0
+      Ben  4>Ann  3  3
+
+    Completion 9
+      Ann  3>Ben  2  0
+      Ben  4>Ann  4  2
+
+    Those are all 9 completions.
+
+    """
+
+  with_tool(() => { expect all_patterns(text) == expected })
+}
+
 test "a limit isn't lost after a comment that ends with a lone CR" with scenarios {
   with_tool(() => {
     expect all_patterns("clubs 3\njuggler Ann # beginner\rmax 4\nthrows ? ?\n")

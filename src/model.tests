@@ -141,17 +141,15 @@ fn is_acceptable(act: Act, thrower: Int, beat: Int, toss: Toss) -> Bool {
   limits = act.jugglers[thrower].limits
   if wish.duration is some(fixed) and fixed != toss.duration { return false }
   if wish.target is :only(catcher) and catcher != toss.catcher { return false }
-  if limits.max is some(highest) and toss.duration > highest { return false }
-  if toss.catcher == thrower {
-    may_be_empty = wish.duration == 0 or limits.selfs.low == 0
-    return wish.target is not :any_partner
-      and is_inside(limits.selfs, toss.duration)
-      and (toss.duration > 0 or may_be_empty)
+  if wish.target is :any_partner and toss.catcher == thrower { return false }
+  if toss.duration == 0 {
+    return toss.catcher == thrower and (wish.duration == 0 or limits.selfs.low == 0)
   }
 
+  if limits.max is some(highest) and toss.duration > highest { return false }
+  if toss.catcher == thrower { return is_inside(limits.selfs, toss.duration) }
   if limits.partners is some(partners) and not partners.has(toss.catcher) { return false }
-  toss.duration > 0
-    and is_inside(limits.passes, toss.duration)
+  is_inside(limits.passes, toss.duration)
     and is_inside(act.jugglers[toss.catcher].limits.catches, toss.duration)
 }
 

@@ -45,6 +45,18 @@ test "doesn't suggest fewer clubs when only empty hands would do" {
   expect reason("clubs 5;{pair}") == "these throws and limits work with more clubs, but not with 5"
 }
 
+test "doesn't blame the limits for a fixed empty hand" {
+  expect reason("clubs 1;juggler A;selfs 2..4;throws ? ? 0")
+    == "these throws and limits need at least 2 clubs, not 1"
+  expect reason("clubs 3;juggler A;selfs 2..4;throws ? ? 0")
+    == "these throws and limits keep up at most 2 clubs, not 3"
+  expect reason("clubs 2;juggler A;selfs 2..5;throws 5 0 1")
+    == "A's throw 3 is fixed, but the limits don't allow it"
+  expect reason(
+    "clubs 3;juggler A;selfs 2..4;passes 3;throws {each("0p", "0>B")};juggler B;throws ?"
+  ) == "A's throw 1 is a 0, which is an empty hand and can't be passed"
+}
+
 // Returns the numbers of clubs in a range for which the act has a completion.
 fn workable(act: Act, from: Int, to: Int) -> List<Int> {
   List

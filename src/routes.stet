@@ -130,7 +130,10 @@ fn durations(act: Act, slot: Size, catcher: Size) -> Span {
   fixed = act.wish(slot).duration
   wished = overlap(Span { low: fixed, high: fixed }, Span { high: limits.max })
   if catcher == thrower {
-    // An empty hand has to be asked for, by the wish or by the low end of the limit.
+    // An empty hand isn't a throw, so no limit applies to one that the coach fixed.
+    if fixed == 0 { return Span { low: 0, high: 0 } }
+
+    // A blank is only left empty if the low end of the limit asks for that.
     span = overlap(wished, limits.selfs)
     return Span { low: span.low else 1, high: span.high }
   }

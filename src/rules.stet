@@ -56,11 +56,17 @@ pub spec fn may_be_empty(act: Act, slot: Int) -> Bool {
   wish.duration == 0 or juggler.limits.selfs.low == 0
 }
 
+// The coach wrote a 0 here, and it stays with its juggler. That isn't a throw, so it has no limits.
+pub spec fn is_fixed_empty_hand(act: Act, slot: Int, throw: Throw) -> Bool {
+  wish = act.jugglers[owner(act, slot)].wishes.get(beat(act, slot)) else return false
+  wish.duration == 0 and throw.landing == slot and throw.laps == 0
+}
+
 pub spec fn is_allowed(act: Act, slot: Int, throw: Throw) -> Bool {
   throw.landing < slot_count(act)
     and takes_time(act, slot, throw)
     and keeps_wish(act, slot, throw)
-    and keeps_limits(act, slot, throw)
+    and (is_fixed_empty_hand(act, slot, throw) or keeps_limits(act, slot, throw))
 }
 
 // The club that's thrown in one slot is next thrown in another: it goes to that slot's juggler, and

@@ -90,7 +90,10 @@ pub fn Search.next(edit self) -> List<Throw>? {
   claim if result is some(throws) {
     throws.size == rules.slot_count(@act)
       and (every slot in 0..throws.size { rules.keeps_wish(@act, slot, throws[slot]) })
-      and (every slot in 0..throws.size { rules.keeps_limits(@act, slot, throws[slot]) })
+      and (every slot in 0..throws.size {
+        rules.is_fixed_empty_hand(@act, slot, throws[slot])
+          or rules.keeps_limits(@act, slot, throws[slot])
+      })
   }
 
   claim if result is some(throws) { rules.is_completion(@act, throws) }
