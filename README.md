@@ -86,6 +86,7 @@ It's proved that in every completion that's printed:
 - Every duration and catcher that the coach fixed is kept.
 - Every throw is within its thrower's limits, and every pass is within its catcher's `catches`.
   A 0 that the coach fixed isn't a throw.
+- Every blank is within those limits, and is only an empty hand if its juggler's `selfs` starts at 0.
 - Each starting club is with the right juggler, for the right beat. From the first beat on, whoever
   throws has exactly one club for it, held from the start or caught, and an empty hand has none.
 
@@ -93,6 +94,7 @@ It's also proved that:
 
 - The search misses no completion, and returns none twice. So "no completion" is only said when
   there is none, and "those are all" gives the true number.
+- No limit rules out an empty hand that the coach fixed.
 - A juggler's hands take turns, starting with the one that the act names.
 
 These are only tested:

@@ -61,6 +61,21 @@ pub fn small_sheet_act(seed: u32) -> Act {
   Act { ..act, jugglers }
 }
 
+// `small_act` seldom fixes an empty hand. Here one or two slots have one, and their jugglers' selfs
+// usually start above 0.
+pub fn small_act_with_empty_hands(seed: u32) -> Act {
+  act = small_act(seed)
+  var rng = random.new(~seed), jugglers = copy act.jugglers
+  for _ in 0..rng.between(1, 2) {
+    index = rng.below(jugglers.size)
+    edit juggler = jugglers[index]
+    juggler.wishes[rng.below(act.period)] = Wish { duration: 0, target: :only(index) }
+    juggler.limits.selfs.low = rng.between(0, 2 * act.ticks_per_beat)
+  }
+
+  Act { ..act, jugglers }
+}
+
 fn maybe_ticks(edit rng: random.Rng, chance: F64, low: Int, high: Int) -> Ticks? {
   if rng.chance(chance) { rng.between(low, high) } else { none }
 }

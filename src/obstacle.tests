@@ -100,6 +100,20 @@ test "a number of clubs that's suggested does work, and no nearer one does" (see
   check_reason(model.small_act(seed))
 }
 
+test "the reason allows for fixed empty hands, and never blames the limits for one" (seed: u32) {
+  act = model.small_act_with_empty_hands(seed)
+  check_reason(act)
+  if not model.completions(act).is_empty() { return }
+  text = explain(act)
+  for juggler in act.jugglers {
+    for beat, wish in juggler.wishes {
+      if wish.duration == 0 and text.contains("limits") {
+        expect not " {text} ".contains(" {juggler.name}'s throw {beat + 1} ")
+      }
+    }
+  }
+}
+
 // Narrow limits leave gaps between the possible numbers of clubs, which `small_act` seldom does.
 test "the reason is true when the limits are narrow" {
   (jugglers, period) = each((2, 1), (2, 2), (2, 3), (3, 1))

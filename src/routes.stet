@@ -47,6 +47,13 @@ pub fn from_slot(act: Act, slot: Size) -> List<Route> {
   claim every route in result { is_sound(act, slot, route) }
   claim is_complete(act, slot, result)
 
+  // No limit rules out an empty hand that the coach fixed.
+  claim every throw: Throw {
+    if rules.is_fixed_empty_hand(act, slot, throw) and rules.keeps_wish(act, slot, throw) {
+      any route in result { route.covers(throw) }
+    }
+  }
+
   var found = List<Route>()
   for landing in 0..act.slot_count() {
     invariant every throw: Throw {

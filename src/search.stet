@@ -96,6 +96,24 @@ pub fn Search.next(edit self) -> List<Throw>? {
       })
   }
 
+  // Whatever else the coach fixed, no club is thrown beyond a limit and no blank goes beyond one.
+  claim if result is some(throws) {
+    every slot in 0..throws.size {
+      if rules.duration(@act, slot, throws[slot]) != 0 or @act.wish(slot).duration is none {
+        rules.keeps_limits(@act, slot, throws[slot])
+      }
+    }
+  }
+
+  // A blank is only left empty for a juggler whose selfs start at 0.
+  claim if result is some(throws) {
+    every slot in 0..throws.size {
+      if rules.duration(@act, slot, throws[slot]) == 0 and @act.wish(slot).duration is none {
+        @act.jugglers[rules.owner(@act, slot)].limits.selfs.low == 0
+      }
+    }
+  }
+
   claim if result is some(throws) { rules.is_completion(@act, throws) }
   claim if result is some(throws) { rules.feeds_every_slot(@act, throws) }
   claim if result is some(throws) {

@@ -46,6 +46,16 @@ test "lists each completion that the model finds, once and in the promised order
   expect all_completions(act) == model.in_promised_order(act, model.completions(act))
 }
 
+test "lists the model's completions around fixed empty hands" (seed: u32) {
+  act = model.small_act_with_empty_hands(seed)
+  expect all_completions(act) == model.in_promised_order(act, model.completions(act))
+}
+
+test "many of the acts with fixed empty hands have completions" {
+  seeds = List.filled_by(200, seed => u32(seed))
+  expect seeds.count(seed => has_completion(model.small_act_with_empty_hands(seed))) >= 40
+}
+
 test "many of the small acts have completions, and many have none" {
   var count = 0
   for seed in 0..200 {
