@@ -60,6 +60,9 @@ Of the lines below a juggler, only `throws` is required.
 | `catches ..4` | The range for passes to them. |
 | `partners Ben Cy` | Who they may pass to, if not everyone. With no names, they don't pass. |
 
+`max`, `selfs` and `passes` limit what a juggler throws. Only `catches` limits what's passed to them,
+so `max 3` alone doesn't stop a juggler being sent a 5.
+
 A throw's duration is the number of beats until its club is thrown again. Numbers are exact, and
 are written as `3`, `3.5`, `10/3` or `3+1/3`.
 
@@ -71,7 +74,8 @@ are written as `3`, `3.5`, `10/3` or `3+1/3`.
 | | `?` | anyone |
 
 An empty hand isn't a throw, so you can fix a `0` whatever that juggler's limits are. It can't be
-passed, and it allows nothing more in the blanks.
+passed, and it allows nothing more in the blanks. A blank may be an empty hand only if the juggler's
+`selfs` starts at 0. So `selfs 0` allows empty hands. For passes only, write each blank as `?p`.
 
 ## What's proved, and what's tested
 
