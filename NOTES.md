@@ -10,9 +10,13 @@ None.
 4. Nobody is given a throw beyond the limits entered for them.
 5. Performers who take their starting clubs and follow their instructions always have a club to
    throw, and never have one left over.
-6. No completion is missed or listed twice, so "no completion" means that there is none.
+6. No completion that meets every `want` and `together` line is missed or listed twice, so "no
+   completion" means that there is none.
 7. A fixed empty hand is never ruled out by a limit, and never lets a blank go beyond one.
 8. A sheet means the same whichever line breaks it uses.
+9. Every completion that's printed meets every `want` and `together` line.
+10. Those lines only take completions away. They never loosen rules 1 to 5, let a blank be an empty
+    hand, or change the order of the completions that are left.
 
 ## Other rules
 - An empty hand isn't a throw, so no limit applies to a 0 that the coach fixed (`0`, `0s`, or `0>`
@@ -26,6 +30,13 @@ None.
   them.
 - A limit that isn't entered doesn't apply. There's no shortest pass by default, a completion needn't
   have a pass, and a hand may start with any number of clubs.
+- A `want` counts one round, fixed throws included. An empty hand never counts, even with `of 0`.
+- A `want`'s count is written in plain digits, so `2.0` and `4/2` are mistakes. `..` is any count.
+- `of` comes before `to` or `from`. A `want` can't name its own juggler.
+- A pass either way links two jugglers for `together`. The line doesn't end a juggler's lines.
+- If a sheet has no completion even without its `want` and `together` lines, it gets the reason that
+  it would without them. Otherwise the reason names the first of them, from the top, that leaves no
+  completion along with those above it. It names no other line, and no number of clubs.
 - The search has no time limit.
 - Each juggler throws one club a beat, at the same tempo as the rest. There are no multiplexes, and
   no throws from both hands at once.
@@ -41,4 +52,5 @@ None.
   clubs, or be waiting for its first. Clubs are numbered by juggler, and then by first throw.
 - With an odd period, the instructions cover two rounds, since the hands swap.
 - To keep the arithmetic exact, a sheet is refused if it has over 1,000,000 clubs or throws, a number
-  over 1,000,000 beats, or fractions that together divide a beat into over 1,000,000 parts.
+  over 1,000,000 beats, or fractions that together divide a beat into over 1,000,000 parts. The
+  durations in a `want` count toward that.
