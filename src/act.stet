@@ -45,7 +45,24 @@ pub fn Juggler.hand(self, beat: Size) -> Hand {
   if (beat % 2 == 0) == (@first_hand is :right) { :right } else { :left }
 }
 
-pub data Act { clubs: Count, ticks_per_beat: Count, period: Count, jugglers: List<Juggler> }
+// Passes and catches may be narrowed to those with one other juggler.
+pub type Kind = selfs | passes(to: Size?) | throws | catches(from: Size?)
+
+// How many of a juggler's throws or catches in one lap are to be of some kind and duration.
+pub data Want { juggler: Size, fewest: Size, most: Size?, kind: Kind, durations: Span = Span {} }
+
+pub type Goal = want(Want)
+
+// A line of the sheet that's about the pattern as a whole, and not about each throw.
+pub data Demand { line: Int, goal: Goal }
+
+pub data Act {
+  clubs: Count,
+  ticks_per_beat: Count,
+  period: Count,
+  jugglers: List<Juggler>,
+  demands: List<Demand> = [],  // from the top of the sheet down
+}
   where 1 <= jugglers.size <= max_count and every juggler in jugglers {
     juggler.offset < ticks_per_beat and juggler.wishes.size == period
   }

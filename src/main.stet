@@ -49,7 +49,7 @@ fn print(text: Str) {
 // Only proofs see `shown`, which is the completions that have been printed.
 fn print_total(act: ProofOnly<Act>, shown: ProofOnly<List<List<Throw>>>, count: Int) {
   proved require shown.size == count and shown.all_distinct(throws => throws)
-  proved require every throws: List<Throw> { shown.has(throws) == rules.is_completion(act, throws) }
+  proved require every throws: List<Throw> { shown.has(throws) == rules.is_wanted(act, throws) }
 
   print(
     if count == 1 {
@@ -68,7 +68,7 @@ fn run(options: Options) {
     // What's been printed is each completion that's no longer pending, once.
     invariant shown.size == printed and shown.all_distinct(each => each)
     invariant every other: List<Throw> {
-      shown.has(other) == (rules.is_completion(act, other) and not search.is_pending(other))
+      shown.has(other) == (rules.is_wanted(act, other) and not search.is_pending(other))
     }
 
     if printed == options.count and not options.all {

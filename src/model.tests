@@ -1,6 +1,6 @@
 // Small acts, and a slow way to complete them that's written from the spec's words alone.
 import random
-import ./act { Act, Hand, Juggler, Limits, Span, Target, Ticks, Wish }
+import ./act { Act, Demand, Goal, Hand, Juggler, Kind, Limits, Span, Target, Ticks, Want, Wish }
 
 // A throw as a performer knows it.
 pub data Toss { catcher: Int, duration: Int }
@@ -76,6 +76,65 @@ pub fn small_act_with_empty_hands(seed: u32) -> Act {
   Act { ..act, jugglers }
 }
 
+// Most small acts have too few completions for demands to choose among. This has up to six slots
+// too, with few limits or none, and so dozens or hundreds of completions.
+pub fn open_act(seed: u32) -> Act {
+  var rng = random.new(seed), jugglers = List<Juggler>()
+  count = rng.between(1, 5)
+  period = min(6 / count, 4)
+  ticks = rng.between(1, 2)
+  for index in 0..count {
+    limits = Limits {
+      max: maybe_ticks(edit rng, 0.5, 2 * ticks, 4 * ticks),
+      selfs: Span { low: maybe_ticks(edit rng, 0.3, 0, 0) },
+    }
+
+    wishes = List.filled(period, Wish {})
+    jugglers.push(Juggler { name: names[index], offset: rng.below(ticks), limits, wishes })
+  }
+
+  Act { clubs: count + rng.below(2), ticks_per_beat: ticks, period, jugglers }
+}
+
+// Gives the act some demands, in an order that a sheet can have, on lines 101, 102 and so on. Most
+// are drawn around the pattern, if there is one, so that they can often be met.
+pub fn with_demands(act: Act, pattern: [Toss], seed: u32) -> Act {
+  var rng = random.new(seed), goals = List<Goal>()
+  for juggler in 0..act.jugglers.size {
+    for _ in 0..rng.below(4) {
+      goals.push(:want(some_want(edit rng, act, pattern, juggler)))
+    }
+  }
+
+  Act {
+    ..act,
+    demands: List.filled_by(goals.size, at => Demand { line: 101 + at, goal: goals[at] }),
+  }
+}
+
+// The same, around any one of the act's completions.
+pub fn with_any_demands(act: Act, seed: u32) -> Act {
+  var rng = random.new(~seed)
+  with_demands(act, rng.choice(completions(act)) else [], seed)
+}
+
+fn some_want(edit rng: random.Rng, act: Act, pattern: [Toss], juggler: Size) -> Want {
+  drawn = rng.below(act.jugglers.size)
+  other: Size? = if drawn != juggler and rng.chance(0.6) { drawn } else { none }
+  kinds: List<Kind> = [:selfs, :passes(other), :throws, :catches(other)]
+  kind = kinds[rng.below(kinds.size)]
+  low = maybe_ticks(edit rng, 0.4, 0, 4 * act.ticks_per_beat)
+  high = maybe_ticks(edit rng, 0.4, low else 0, 5 * act.ticks_per_beat)
+  want = Want { juggler, fewest: 0, most: none, kind, durations: Span { low, high } }
+  count = if rng.chance(0.85) { tally(act, want, pattern) } else { rng.between(0, act.period + 1) }
+  match rng.below(5) {
+    0 => Want { ..want, fewest: count }
+    1 => Want { ..want, most: count }
+    2 => Want { ..want, fewest: count, most: count + 1 }
+    else => Want { ..want, fewest: count, most: count }
+  }
+}
+
 fn maybe_ticks(edit rng: random.Rng, chance: F64, low: Int, high: Int) -> Ticks? {
   if rng.chance(chance) { rng.between(low, high) } else { none }
 }
@@ -117,7 +176,34 @@ pub fn completions(act: Act) -> List<List<Toss>> {
   var found = List<List<Toss>>(), arrivals = List<(Int, Int)>()
   total = act.clubs * act.period * act.ticks_per_beat
   fill(act, slots, total, edit tosses, edit arrivals, edit found)
-  found
+  found.filter(pattern => act.demands.all(demand => meets(act, demand.goal, pattern)))
+}
+
+pub fn meets(act: Act, goal: Goal, pattern: [Toss]) -> Bool {
+  match goal {
+    :want(want) => is_inside(Span { low: want.fewest, high: want.most }, tally(act, want, pattern))
+  }
+}
+
+fn tally(act: Act, want: Want, pattern: [Toss]) -> Int {
+  var count = 0
+  for slot, toss in pattern {
+    if toss.duration == 0 or not is_inside(want.durations, toss.duration) { continue }
+    thrower = slot % act.jugglers.size
+    (is_from_them, is_to_them) = (thrower == want.juggler, toss.catcher == want.juggler)
+    is_such = match want.kind {
+      :selfs => is_from_them and is_to_them
+      :passes(none) => is_from_them and not is_to_them
+      :passes(some(other)) => is_from_them and toss.catcher == other
+      :throws => is_from_them
+      :catches(none) => is_to_them and not is_from_them
+      :catches(some(other)) => is_to_them and thrower == other
+    }
+
+    if is_such { count += 1 }
+  }
+
+  count
 }
 
 fn fill(

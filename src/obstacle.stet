@@ -4,9 +4,34 @@ import ./beats
 import ./lookahead { Lookahead }
 import ./routes { Route }
 import ./rules
+import ./search { Search }
+
+pub fn explain(act: Act) -> Text {
+  proved require every throws: List<Throw> { not rules.is_wanted(act, throws) }
+
+  count = demands_to_fail(act)
+  if count == 0 { return why_nothing_fits(with_first_demands(act, 0)) }
+  others = if count > 1 { " along with the `want` and `together` lines above it" } else { "" }
+  "line {act.demands[count - 1].line} can't be met{others}"
+}
+
+fn with_first_demands(act: Act, count: Size) -> Act { Act { ..act, demands: act.demands[..count] } }
+
+// Returns how many of the demands, from the top, it takes to leave no completion. A demand only
+// takes completions away, so this can bisect.
+fn demands_to_fail(act: Act) -> Size {
+  var low: Size = 0, high: Size = act.demands.size
+  while low < high {
+    middle = (low + high) / 2
+    var search = Search.new(with_first_demands(act, middle))
+    if search.next() is none { high = middle } else { low = middle + 1 }
+  }
+
+  low
+}
 
 // Returns the most specific reason that it can find.
-pub fn explain(act: Act) -> Text {
+fn why_nothing_fits(act: Act) -> Text {
   proved require every throws: List<Throw> { not rules.is_completion(act, throws) }
 
   open_routes = routes.all(act)

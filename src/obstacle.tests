@@ -125,3 +125,31 @@ test "the reason is true when the limits are narrow" {
 
   check_reason(sheet.parse(text.replace(";", "\n")))
 }
+
+test "names the first demand that leaves no completion, if the act has one without them" (
+  seed: u32,
+  drawn: u32,
+) {
+  plain = each(model.small_act(seed), model.open_act(seed))
+  act = model.with_any_demands(plain, drawn)
+  var left = model.completions(plain)
+  if left.is_empty() {
+    expect explain(act) == explain(plain)
+    return
+  }
+
+  for demand in act.demands {
+    left.retain(pattern => model.meets(act, demand.goal, pattern))
+    if left.is_empty() {
+      expect explain(act).starts_with("line {demand.line} can't be met")
+      return
+    }
+  }
+}
+
+test "a `want` never loosens a limit, or lets a blank be an empty hand" {
+  expect reason("clubs 3;juggler A;max 4;throws ? ?;want 1 self of 5") == "line 5 can't be met"
+  expect reason("clubs 1;juggler A;throws ? ?;want 1 throw") == "line 4 can't be met"
+  expect reason("clubs 1;juggler A;throws 0 ?;want 1 throw;want 1.. selfs of 0")
+    == "line 5 can't be met along with the `want` and `together` lines above it"
+}

@@ -1,5 +1,5 @@
 // The rules of NOTES.md, for proofs. They call none of the program's own functions.
-import ./act { Act, Span, Throw }
+import ./act { Act, Span, Throw, Want }
 import ./start { StartingClub }
 
 pub spec fn slot_count(act: Act) -> Int { act.period * act.jugglers.size }
@@ -104,6 +104,37 @@ pub spec fn is_completion(act: Act, throws: [Throw]) -> Bool {
     and are_allowed(act, throws)
     and feeds_every_slot(act, throws)
     and total_duration(act, throws) == act.clubs * lap(act)
+}
+
+// The throw is one of those that a `want` line is about. An empty hand never is.
+pub spec fn is_counted(act: Act, want: Want, slot: Int, throw: Throw) -> Bool {
+  (thrower, catcher) = (owner(act, slot), owner(act, throw.landing))
+  ticks = duration(act, slot, throw)
+  ticks > 0 and is_inside(want.durations, ticks) and match want.kind {
+    :selfs => thrower == want.juggler and catcher == thrower
+    :passes(to) => thrower == want.juggler and catcher != thrower and (to is none or to == catcher)
+    :throws => thrower == want.juggler
+    :catches(from) =>
+      catcher == want.juggler and catcher != thrower and (from is none or from == thrower)
+  }
+}
+
+pub spec fn meets_want(act: Act, want: Want, throws: [Throw]) -> Bool {
+  count = range_list(0, throws.size).count(slot => is_counted(act, want, slot, throws[slot]))
+  want.fewest <= count and if want.most is some(most) { count <= most }
+}
+
+pub spec fn meets_demands(act: Act, throws: [Throw]) -> Bool {
+  every demand in act.demands {
+    match demand.goal {
+      :want(want) => meets_want(act, want, throws)
+    }
+  }
+}
+
+// These are the completions that the coach is shown.
+pub spec fn is_wanted(act: Act, throws: [Throw]) -> Bool {
+  is_completion(act, throws) and meets_demands(act, throws)
 }
 
 // Nothing is thrown before round 0, so a club can only be caught if it was thrown then or later.

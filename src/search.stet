@@ -5,6 +5,7 @@
 part proofs/search
 
 import ./act { Act, Throw }
+import ./demands
 import ./lookahead { Lookahead }
 import ./routes { Route }
 import ./rules
@@ -50,18 +51,16 @@ pub type Search {
   }
   claim every position in @dead_ends { is_dead_end(@act, position) }
 
-// The throws are a completion that `next` has yet to return.
+// The throws are a wanted completion that `next` has yet to return.
 pub spec fn Search.is_pending(self, throws: [Throw]) -> Bool {
-  rules.is_completion(@act, throws)
+  rules.is_wanted(@act, throws)
     and not @is_finished
     and (@throws.is_empty() or comes_after(@act, @throws, throws))
 }
 
 pub fn Search.new(act: Act) -> Search {
   claim result.act == act
-  claim every throws: List<Throw> {
-    result.is_pending(throws) == rules.is_completion(act, throws)
-  }
+  claim every throws: List<Throw> { result.is_pending(throws) == rules.is_wanted(act, throws) }
 
   var blank_ticks = act.clubs * act.lap_ticks(), blanks_left = 0
   for slot in 0..act.slot_count() {
@@ -115,6 +114,7 @@ pub fn Search.next(edit self) -> List<Throw>? {
   }
 
   claim if result is some(throws) { rules.is_completion(@act, throws) }
+  claim if result is some(throws) { rules.meets_demands(@act, throws) }
   claim if result is some(throws) { rules.feeds_every_slot(@act, throws) }
   claim if result is some(throws) {
     rules.total_duration(@act, throws) == @act.clubs * rules.lap(@act)
@@ -144,7 +144,7 @@ pub fn Search.next(edit self) -> List<Throw>? {
 
     invariant kept <= @throws.size and every other: List<Throw> {
       if kept < @throws.size
-          and rules.is_completion(@act, other)
+          and rules.is_wanted(@act, other)
           and @throws[..kept + 1].is_prefix_of(other) {
         (old self).is_pending(other)
       }
@@ -154,17 +154,19 @@ pub fn Search.next(edit self) -> List<Throw>? {
     proof choice_skips_nothing(self, rejected, choice)
     if choice is some(throw) {
       @choose(throw)
-      if @throws.size == @act.slot_count() {
+      is_full = @throws.size == @act.slot_count()
+      if is_full and demands.are_met(@act, @throws) {
         proof theorems.every_slot_is_fed(@act, @throws)
         proof theorems.durations_add_up(@act, @throws)
         proof full_path_is_listed_once(@act, @throws)
         return @throws
       }
 
-      rejected = if @may_go_on() { none } else { @take_back() }
+      rejected = if not is_full and @may_go_on() { none } else { @take_back() }
     } else {
-      // If these throws had led to a completion, it would have been returned by now.
-      if @throws.size > kept {
+      // If these throws had led to a completion, it would have been returned by now. With demands,
+      // that may be the fault of the throws themselves, and not of the position that they leave.
+      if @throws.size > kept and @act.demands.is_empty() {
         proof prefix_is_not_passed(@act, @throws)
         @remember_dead_end()
       }
@@ -185,11 +187,11 @@ fn Search.position(self) -> Position {
 
 spec fn Search.is_stuck(self) -> Bool {
   every throws: List<Throw> {
-    not (rules.is_completion(@act, throws) and @throws.is_prefix_of(throws))
+    not (rules.is_wanted(@act, throws) and @throws.is_prefix_of(throws))
   }
 }
 
-// Returns false only if no completion begins with the throws so far.
+// Returns false only if no wanted completion begins with the throws so far.
 fn Search.may_go_on(edit self) -> Bool {
   claim @act == old @act and @throws == old @throws and @is_finished == old @is_finished
   claim result or @is_stuck()
@@ -206,7 +208,7 @@ fn Search.may_go_on(edit self) -> Bool {
 
 // Jugglers can often trade throws in very many ways that all leave the same position.
 fn Search.remember_dead_end(edit self) {
-  proved require @is_stuck()
+  proved require @is_stuck() and @act.demands.is_empty()
   claim @act == old @act and @throws == old @throws and @is_finished == old @is_finished
 
   position = @position()

@@ -174,3 +174,22 @@ test "lists the model's completions for eight blanks in an act of a real size" (
   found = all_completions(act)
   expect found.has(tosses) and found == model.in_promised_order(act, model.completions(act))
 }
+
+test "demands only take completions away, and leave the rest in order" (seed: u32, drawn: u32) {
+  plain = each(model.small_act(seed), model.small_act_with_empty_hands(seed), model.open_act(seed))
+  act = model.with_any_demands(plain, drawn)
+  expect all_completions(act) == model.in_promised_order(act, model.completions(act))
+}
+
+test "the drawn demands often take away some completions, and often all of them" {
+  var some_count = 0, all_count = 0
+  for seed in 0..60 {
+    plain = model.open_act(u32(seed))
+    before = model.completions(plain).size
+    after = model.completions(model.with_any_demands(plain, u32(seed))).size
+    if 0 < after < before { some_count += 1 }
+    if 0 == after < before { all_count += 1 }
+  }
+
+  expect some_count >= 20 and all_count >= 10
+}

@@ -1,10 +1,23 @@
 // Reads the coach's sheet, whose format README.md describes.
-import ./act { Act, Count, Hand, Juggler, Limits, Span, Target, Ticks, Wish, max_count }
+import ./act {
+  Act, Count, Demand, Hand, Juggler, Kind, Limits, Span, Target, Ticks, Want, Wish, max_count,
+}
 import ./beats
 
 pub data Mistake { line: Int?, message: Text }
 
-type Keyword = clubs | juggler | offset | hand | max | selfs | passes | catches | partners | throws
+type Keyword =
+  | clubs
+  | juggler
+  | offset
+  | hand
+  | max
+  | selfs
+  | passes
+  | catches
+  | partners
+  | throws
+  | want
 
 type Line { number: Int, keyword: Keyword, values: List<Str> }
 
@@ -20,7 +33,7 @@ pub fn parse(text: Str) -> Act {
   clubs = read_clubs(lines)
   sections = group_by_juggler(lines)
   context = Context { names: read_names(sections), ticks_per_beat: common_denominator(lines) }
-  var jugglers = List<Juggler>()
+  var jugglers = List<Juggler>(), demands = List<Demand>()
   for index, section in sections {
     juggler = context.juggler(section, index)
     if jugglers.first() is some(first) and first.wishes.size != juggler.wishes.size {
@@ -31,11 +44,14 @@ pub fn parse(text: Str) -> Act {
     }
 
     jugglers.push(juggler)
+    for line in section.lines.filter(line => line.keyword is :want) {
+      demands.push(Demand { line: line.number, goal: :want(context.want(line, index)) })
+    }
   }
 
   period = jugglers.first()?.wishes.size else fail whole_sheet("there's no `juggler` line")
   if period * jugglers.size > max_count { fail whole_sheet("there are more than 1,000,000 throws") }
-  Act { clubs, ticks_per_beat: context.ticks_per_beat, period, jugglers }
+  Act { clubs, ticks_per_beat: context.ticks_per_beat, period, jugglers, demands }
 }
 
 fn whole_sheet(message: Str) -> Mistake { Mistake { line: none, message } }
@@ -95,7 +111,7 @@ fn group_by_juggler(lines: [Line]) -> List<Section> {
 
     word = line.keyword.name
     edit section = sections.last() else fail line.mistake("`{word}` belongs below a `juggler` line")
-    if section.lines.any(earlier => earlier.keyword == line.keyword) {
+    if line.keyword is not :want and section.lines.any(earlier => earlier.keyword == line.keyword) {
       fail line.mistake("`{word}` is given twice for one juggler")
     }
 
@@ -138,12 +154,14 @@ fn Line.not_a_throw(self, word: Str) -> Mistake {
 fn Line.numbers(self) -> List<Str> {
   match @keyword {
     :offset | :max => @values
-    :selfs | :passes | :catches =>
-      @values.flat_map(span => span.split_text("..").filter(end => end != ""))
+    :selfs | :passes | :catches => @values.flat_map(span => given_ends(span))
+    :want => if @values is [_, _, "of", span, ..] { given_ends(span) } else { [] }
     :throws => @values.map(word => @split_throw(word).0).filter(duration => duration != "?")
     :clubs | :juggler | :hand | :partners => []
   }
 }
+
+fn given_ends(range: Str) -> List<Str> { range.split_text("..").filter(end => end != "") }
 
 fn Line.beats(self, number: Str) -> beats.Beats {
   beats.parse(number) catch problem { fail @mistake("`{number}` {problem.text}") }
@@ -170,11 +188,12 @@ fn Context.juggler(self, section: Section, index: Size) -> Juggler {
       :offset => juggler.offset = @offset(line)
       :hand => juggler.first_hand = line.hand()
       :max => juggler.limits.max = @ticks(line, line.only_value())
-      :selfs => juggler.limits.selfs = @span(line)
-      :passes => juggler.limits.passes = @span(line)
-      :catches => juggler.limits.catches = @span(line)
+      :selfs => juggler.limits.selfs = @span(line, line.only_value())
+      :passes => juggler.limits.passes = @span(line, line.only_value())
+      :catches => juggler.limits.catches = @span(line, line.only_value())
       :partners => juggler.limits.partners = line.values.map(name => @find(line, name))
       :throws => juggler.wishes = line.values.map(word => @wish(line, word, index))
+      :want => {}  // This belongs to the act, which keeps all of its demands in order.
       :clubs | :juggler => panic("a section doesn't hold these lines")
     }
   }
@@ -206,16 +225,17 @@ fn Context.offset(self, line: Line) -> Ticks {
 }
 
 // Reads `2..4`, `2..`, `..4` or `3`.
-fn Context.span(self, line: Line) -> Span {
-  text = line.only_value()
+fn Line.range(self, text: Str, read_end: fn(Str) -> Ticks fails Mistake) -> Span {
   ends = text.split_text("..")
-  if ends.size > 2 { fail line.mistake("`{text}` isn't a range such as 2..4") }
+  if ends.size > 2 { fail @mistake("`{text}` isn't a range such as 2..4") }
   (first, last) = (ends[0], ends[ends.size - 1])
-  low: Ticks? = if first == "" { none } else { @ticks(line, first) }
-  high: Ticks? = if last == "" { none } else { @ticks(line, last) }
-  if low is some(a) and high is some(b) and a > b { fail line.mistake("`{text}` runs backward") }
+  low: Ticks? = if first == "" { none } else { read_end(first) }
+  high: Ticks? = if last == "" { none } else { read_end(last) }
+  if low is some(a) and high is some(b) and a > b { fail @mistake("`{text}` runs backward") }
   Span { low, high }
 }
+
+fn Context.span(self, line: Line, text: Str) -> Span { line.range(text, end => @ticks(line, end)) }
 
 fn Context.wish(self, line: Line, word: Str, thrower: Size) -> Wish {
   (number, suffix) = line.split_throw(word)
@@ -228,4 +248,46 @@ fn Context.wish(self, line: Line, word: Str, thrower: Size) -> Wish {
   }
 
   Wish { duration, target }
+}
+
+fn Context.want(self, line: Line, juggler: Size) -> Want {
+  (how_many, word, durations, rest) = match line.values {
+    [count, noun, "of", span, ..] => (count, noun, @span(line, span), line.values[4..])
+    [count, noun, ..] => (count, noun, Span {}, line.values[2..])
+    else => fail line.not_a_want()
+  }
+
+  kind: Kind = match (word, rest) {
+    ("self" | "selfs", []) => :selfs
+    ("throw" | "throws", []) => :throws
+    ("pass" | "passes", []) => :passes(none)
+    ("pass" | "passes", ["to", name]) => :passes(@find_other(line, name, juggler))
+    ("catch" | "catches", []) => :catches(none)
+    ("catch" | "catches", ["from", name]) => :catches(@find_other(line, name, juggler))
+    else => fail line.not_a_want()
+  }
+
+  counts = line.range(how_many, end => line.count(end))
+  Want { juggler, fewest: counts.low else 0, most: counts.high, kind, durations }
+}
+
+fn Line.not_a_want(self) -> Mistake {
+  @mistake(
+    "`want` takes a count and selfs, passes, throws or catches, as in `want 2..3 selfs`, "
+      + "`want 1 pass of 4 to Ben` or `want 1 catch from Ben`"
+  )
+}
+
+fn Line.count(self, text: Str) -> Ticks {
+  if text.parse_digits(10) is some(number) and number <= max_count { return Int(number) }
+  fail @mistake("`{text}` isn't a whole number up to 1,000,000")
+}
+
+fn Context.find_other(self, line: Line, name: Str, juggler: Size) -> Size {
+  other = @find(line, name)
+  if other == juggler {
+    fail line.mistake("`want` can only name another juggler, not {name}")
+  }
+
+  other
 }

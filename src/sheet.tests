@@ -91,6 +91,72 @@ test "says what's wrong with a juggler's line" {
     == "4: with `1/1013`, the fractions divide a beat into more than 1,000,000 parts"
 }
 
+test "reads each kind of `want`, in half beats" {
+  text = "clubs 3;juggler A;want 2..3 passes;want 1.. pass to of;throws ?;want ..1 throw of 4.5..;"
+    + "juggler of;want 0 selfs of 3;want 1000000 catch of ..4 from A;throws ?"
+
+  wants = [
+    (3, Want { juggler: 0, fewest: 2, most: 3, kind: :passes(none) }),
+    (4, Want { juggler: 0, fewest: 1, most: none, kind: :passes(1) }),
+    (6, Want { juggler: 0, fewest: 0, most: 1, kind: :throws, durations: Span { low: 9 } }),
+    (8, Want { juggler: 1, fewest: 0, most: 0, kind: :selfs, durations: Span { low: 6, high: 6 } }),
+    (
+      9,
+      Want {
+        juggler: 1,
+        fewest: 1_000_000,
+        most: 1_000_000,
+        kind: :catches(0),
+        durations: Span { high: 8 },
+      },
+    ),
+  ]
+
+  expect parse(text.replace(";", "\n")).demands
+    == wants.map(((line, want)) => Demand { line, goal: :want(want) })
+}
+
+fn complaint_about_want(values: Str) -> Text {
+  complaint_about("want {values};throws ?;juggler B;throws ?")
+}
+
+test "says what's wrong with a `want`" {
+  expect complaint("clubs 3;want 1 pass") == "2: `want` belongs below a `juggler` line"
+  expect complaint_about_want("3..2 passes") == "3: `3..2` runs backward"
+  expect complaint_about_want("1 pass of 4..3") == "3: `4..3` runs backward"
+  expect complaint_about_want("1 pass of x").starts_with("3: `x` isn't a number")
+  expect complaint_about_want("1 pass to C") == "3: there's no juggler called `C`"
+  expect complaint_about_want("1 catch from A") == "3: `want` can only name another juggler, not A"
+}
+
+test "a `want` counts in whole numbers up to 1,000,000" {
+  count = each("1.5", "2.0", "4/2", "-1", "+1", "two", "1000001", "99999999999999999999")
+  expect complaint_about_want(each("{count} passes", "0..{count} passes"))
+    == "3: `{count}` isn't a whole number up to 1,000,000"
+}
+
+test "any other form of `want` is a mistake" {
+  values = each(
+    "",
+    "1",
+    "passes",
+    "1 drops",
+    "1 pass of",
+    "1 pass to",
+    "1 pass B",
+    "1 pass from B",
+    "1 catch to B",
+    "1 self to B",
+    "1 throw to B",
+    "1 throw from B",
+    "1 pass to B of 3",
+    "1 pass of 3 of 4",
+    "1 pass to B B",
+  )
+
+  expect complaint_about_want(values).starts_with("3: `want` takes a count and ")
+}
+
 // What follows the text of a line: perhaps a comment, and then one of the `line_breaks`.
 data Ending { comment: Text?, line_break: u8 }
 

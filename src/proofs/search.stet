@@ -158,9 +158,9 @@ spec fn goes_on(act: Act, path: [Throw], rejected: Throw?, throws: [Throw]) -> B
     and follows(act, path, rejected, throws[path.size])
 }
 
-// The throws are a completion that lies ahead of a search at this point.
+// The throws are a wanted completion that lies ahead of a search at this point.
 spec fn is_left(act: Act, path: [Throw], rejected: Throw?, throws: [Throw]) -> Bool {
-  rules.is_completion(act, throws)
+  rules.is_wanted(act, throws)
     and (comes_after(act, path, throws) or goes_on(act, path, rejected, throws))
 }
 
@@ -291,7 +291,7 @@ proof fn completion_finishes(state: Search, position: Position, throws: [Throw])
 }
 
 proof fn stuck_is_dead_end(state: Search, position: Position) {
-  require state.is_at(position), state.is_stuck()
+  require state.is_at(position), state.is_stuck(), state.act.demands.is_empty()
   claim is_dead_end(state.act, position)
 
   prove every rest: List<Throw> { not finishes(state.act, position, rest) } by {

@@ -1,0 +1,38 @@
+// Says whether a pattern meets the sheet's demands.
+import ./act { Act, Throw, Want }
+import ./rules
+
+pub fn are_met(act: Act, throws: [Throw]) -> Bool {
+  claim result == rules.meets_demands(act, throws)
+
+  act.demands.all(demand => match demand.goal {
+    :want(want) => is_met(act, want, throws)
+  })
+}
+
+fn is_met(act: Act, want: Want, throws: [Throw]) -> Bool {
+  claim result == rules.meets_want(act, want, throws)
+
+  var count = 0
+  for slot, throw in throws {
+    if counts(act, want, slot, throw) { count += 1 }
+  }
+
+  want.fewest <= count <= (want.most else count)
+}
+
+pub fn counts(act: Act, want: Want, slot: Size, throw: Throw) -> Bool {
+  claim result == rules.is_counted(act, want, slot, throw)
+
+  (thrower, catcher) = (act.juggler_of(slot), act.juggler_of(throw.landing))
+  is_of_kind = match want.kind {
+    :selfs => want.juggler == thrower == catcher
+    :passes(to) => want.juggler == thrower and thrower != catcher and (to else catcher) == catcher
+    :throws => want.juggler == thrower
+    :catches(from) =>
+      want.juggler == catcher and thrower != catcher and (from else thrower) == thrower
+  }
+
+  ticks = act.duration(slot, throw)
+  is_of_kind and max(want.durations.low else 0, 1) <= ticks <= (want.durations.high else ticks)
+}
