@@ -51,7 +51,7 @@ pub type Kind = selfs | passes(to: Size?) | throws | catches(from: Size?)
 // How many of a juggler's throws or catches in one lap are to be of some kind and duration.
 pub data Want { juggler: Size, fewest: Size, most: Size?, kind: Kind, durations: Span = Span {} }
 
-pub type Goal = want(Want)
+pub type Goal = want(Want) | together
 
 // A line of the sheet that's about the pattern as a whole, and not about each throw.
 pub data Demand { line: Int, goal: Goal }

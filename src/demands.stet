@@ -7,6 +7,7 @@ pub fn are_met(act: Act, throws: [Throw]) -> Bool {
 
   act.demands.all(demand => match demand.goal {
     :want(want) => is_met(act, want, throws)
+    :together => unlinked_sides(act, throws) is none
   })
 }
 
@@ -35,4 +36,22 @@ pub fn counts(act: Act, want: Want, slot: Size, throw: Throw) -> Bool {
 
   ticks = act.duration(slot, throw)
   is_of_kind and max(want.durations.low else 0, 1) <= ticks <= (want.durations.high else ticks)
+}
+
+// Returns a way to split the jugglers into two sides with no pass between them, if there is one.
+pub fn unlinked_sides(act: Act, throws: [Throw]) -> List<Bool>? {
+  claim (result is none) == rules.is_one_group(act, throws)
+  claim if result is some(sides) { rules.is_split(act, sides) }
+
+  // Each juggler's group is named for one of its members.
+  var groups = List.filled_by(act.jugglers.size, juggler => Int(juggler))
+  for slot, throw in throws {
+    (kept, merged) = (groups[act.juggler_of(slot)], groups[act.juggler_of(throw.landing)])
+    if kept != merged {
+      groups = groups.map(group => if group == merged { kept } else { group })
+    }
+  }
+
+  sides = groups.map(group => group == groups[0])
+  if sides.has(false) { sides } else { none }
 }

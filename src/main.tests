@@ -213,7 +213,16 @@ test "from the sheet's text to the printed text, it gives the model's completion
   seed: u32,
   spelling: u32,
 ) with scenarios {
-  act = model.small_sheet_act(seed)
+  check_output(model.small_sheet_act(seed), spelling)
+}
+
+test "with `want` and `together` lines, it gives the model's completions" (seed: u32, spelling: u32)
+    with scenarios {
+  plain = if seed % 2 == 0 { model.open_act(seed) } else { model.small_sheet_act(seed) }
+  check_output(model.with_any_demands(plain, seed), spelling)
+}
+
+fn check_output(act: Act, spelling: u32) {
   expected = model.completions(act)
   with_tool(() => {
     result = run_command("--all --brief", input: paper.sheet(act, spelling))
@@ -490,5 +499,116 @@ test "a mistake in a `want` is reported with its line" with scenarios {
     result = run_command("", input: text)
     expect result.exit_code == 2 and result.stdout == ""
     expect result.stderr.starts_with("passing: line 4: `want` takes ")
+  })
+}
+
+test "`together` leaves out pairs who only pass within their pair" with scenarios {
+  text = """
+    clubs 12
+    juggler Ann
+      max 3
+      throws ?
+    juggler Ben
+      max 3
+      throws ?
+    juggler Cy
+      max 3
+      throws ?
+    juggler Di
+      max 3
+      throws ?
+    together
+    """
+
+  expected = """
+    Completion 1
+      Ann  3>Ben
+      Ben  3>Cy
+      Cy   3>Di
+      Di   3>Ann
+
+    Completion 2
+      Ann  3>Ben
+      Ben  3>Di
+      Cy   3>Ann
+      Di   3>Cy
+
+    Completion 3
+      Ann  3>Cy
+      Ben  3>Ann
+      Cy   3>Di
+      Di   3>Ben
+
+    Completion 4
+      Ann  3>Cy
+      Ben  3>Di
+      Cy   3>Ben
+      Di   3>Ann
+
+    Completion 5
+      Ann  3>Di
+      Ben  3>Ann
+      Cy   3>Ben
+      Di   3>Cy
+
+    Completion 6
+      Ann  3>Di
+      Ben  3>Cy
+      Cy   3>Ann
+      Di   3>Ben
+
+    Those are all 6 completions.
+
+    """
+
+  with_tool(() => {
+    expect run_command("--all --brief", input: text) == CommandResult { stdout: expected }
+  })
+}
+
+test "a sheet that has no completion anyway gets its usual reason" with scenarios {
+  text = """
+    clubs 5
+    together
+    juggler Ann
+      selfs 3..4
+      passes 3..4
+      throws ? ?
+      want 3 passes
+    juggler Ben
+      selfs 3..4
+      passes 3..4
+      throws ? ?
+    """
+
+  with_tool(() => {
+    expect run_command("", input: text)
+      == refusal(1, "no completion: these throws and limits need at least 6 clubs, not 5")
+  })
+}
+
+test "a refusal names the first line that leaves no completion" with scenarios {
+  text = """
+    clubs 6
+    juggler Ann
+      selfs 2..4
+      passes 3..4
+      throws ? ? ? ?
+      want 3 passes
+    juggler Ben
+      selfs 2..4
+      passes 3..4
+      throws ? ? ? ?
+      want 1.. selfs
+      want ..2 passes
+      want 9 throws
+    together
+    """
+
+  with_tool(() => {
+    expect run_command("", input: text) == refusal(
+      1,
+      "no completion: line 12 can't be met along with the `want` and `together` lines above it",
+    )
   })
 }

@@ -106,6 +106,7 @@ pub fn with_demands(act: Act, pattern: [Toss], seed: u32) -> Act {
     }
   }
 
+  if rng.chance(0.4) { goals.insert(rng.between(0, goals.size), :together) }
   Act {
     ..act,
     demands: List.filled_by(goals.size, at => Demand { line: 101 + at, goal: goals[at] }),
@@ -182,7 +183,22 @@ pub fn completions(act: Act) -> List<List<Toss>> {
 pub fn meets(act: Act, goal: Goal, pattern: [Toss]) -> Bool {
   match goal {
     :want(want) => is_inside(Span { low: want.fewest, high: want.most }, tally(act, want, pattern))
+    :together => reached_from_first(act, pattern).size == act.jugglers.size
   }
+}
+
+fn reached_from_first(act: Act, pattern: [Toss]) -> List<Int> {
+  var reached: List<Int> = [0]
+  for _ in act.jugglers {
+    for slot, toss in pattern {
+      ends = [slot % act.jugglers.size, toss.catcher]
+      if ends.any(end => reached.has(end)) {
+        for end in ends { reached.push_unique(end) }
+      }
+    }
+  }
+
+  reached
 }
 
 fn tally(act: Act, want: Want, pattern: [Toss]) -> Int {

@@ -2,13 +2,13 @@
 // functions, so that a test can follow an act from the text that goes in to the text that comes
 // out.
 import random
-import ./act { Act, Span, Wish }
+import ./act { Act, Span, Want, Wish }
 import ./model { Toss }
 
 pub const line_breaks = ["\n", "\r\n", "\r", "\u{b}", "\u{c}", "\u{85}", "\u{2028}", "\u{2029}"]
 
 // Returns a sheet for the act. The seed picks the spellings, the line breaks, and the order of each
-// juggler's lines.
+// juggler's lines. The demands stay in their order.
 pub fn sheet(act: Act, seed: u32) -> Text {
   var rng = random.new(seed), lines = List<Text>()
   for index, juggler in act.jugglers {
@@ -18,8 +18,48 @@ pub fn sheet(act: Act, seed: u32) -> Text {
     lines.append(section)
   }
 
+  insert_demands(edit rng, act, edit lines)
   lines.insert(rng.between(0, lines.size), "clubs {act.clubs}")
   lines.map(line => line + line_ending(edit rng)).join("")
+}
+
+fn insert_demands(edit rng: random.Rng, act: Act, edit lines: List<Text>) {
+  var next = 0
+  for demand in act.demands {
+    match demand.goal {
+      :together => lines.insert(next, "together")
+      :want(want) => {
+        heading = lines.find("juggler {act.jugglers[want.juggler].name}") else panic("no heading")
+        below = lines[heading + 1..]
+        size = below.find_where(line => line.starts_with("juggler ")) else below.size
+        next = rng.between(max(next, heading + 1), heading + 1 + size)
+        lines.insert(next, want_text(edit rng, act, want))
+      }
+    }
+
+    next += 1
+  }
+}
+
+fn want_text(edit rng: random.Rng, act: Act, want: Want) -> Text {
+  fewest: Text = if want.fewest == 0 and rng.chance(0.5) { "" } else { "{want.fewest}" }
+  most = want.most.map(count => "{count}") else ""
+  how_many = if want.fewest == want.most and rng.chance(0.5) { most } else { "{fewest}..{most}" }
+  (nouns, other) = match want.kind {
+    :selfs => (["self", "selfs"], "")
+    :throws => (["throw", "throws"], "")
+    :passes(to) => (["pass", "passes"], to.map(it => " to {act.jugglers[it].name}") else "")
+    :catches(from) =>
+      (["catch", "catches"], from.map(it => " from {act.jugglers[it].name}") else "")
+  }
+
+  durations: Text = if want.durations == Span {} {
+    ""
+  } else {
+    " of {span_text(edit rng, act, want.durations)}"
+  }
+
+  "want {how_many} {nouns[rng.below(2)]}{durations}{other}"
 }
 
 fn line_ending(edit rng: random.Rng) -> Text {

@@ -124,10 +124,29 @@ pub spec fn meets_want(act: Act, want: Want, throws: [Throw]) -> Bool {
   want.fewest <= count and if want.most is some(most) { count <= most }
 }
 
+// This puts each juggler on one of two sides, and neither is empty.
+pub spec fn is_split(act: Act, sides: [Bool]) -> Bool {
+  sides.size == act.jugglers.size and sides.has(true) and sides.has(false)
+}
+
+pub spec fn crosses(act: Act, sides: [Bool], slot: Int, throw: Throw) -> Bool {
+  sides.get(owner(act, slot)) != sides.get(owner(act, throw.landing))
+}
+
+// However the jugglers are split in two, some pass links the sides.
+pub spec fn is_one_group(act: Act, throws: [Throw]) -> Bool {
+  every sides: List<Bool> {
+    if is_split(act, sides) {
+      any slot in 0..throws.size { crosses(act, sides, slot, throws[slot]) }
+    }
+  }
+}
+
 pub spec fn meets_demands(act: Act, throws: [Throw]) -> Bool {
   every demand in act.demands {
     match demand.goal {
       :want(want) => meets_want(act, want, throws)
+      :together => is_one_group(act, throws)
     }
   }
 }

@@ -193,3 +193,12 @@ test "the drawn demands often take away some completions, and often all of them"
 
   expect some_count >= 20 and all_count >= 10
 }
+
+test "a lone juggler is together, and so are jugglers who are linked through others" {
+  text = each(
+    "clubs 3;juggler A;throws 3",
+    "clubs 9;juggler A;throws 3>B 3;juggler B;throws 3>A 3>C;juggler C;throws 3 3>B",
+  )
+
+  expect has_completion(sheet.parse("together;{text}".replace(";", "\n")))
+}

@@ -18,6 +18,7 @@ type Keyword =
   | partners
   | throws
   | want
+  | together
 
 type Line { number: Int, keyword: Keyword, values: List<Str> }
 
@@ -33,7 +34,7 @@ pub fn parse(text: Str) -> Act {
   clubs = read_clubs(lines)
   sections = group_by_juggler(lines)
   context = Context { names: read_names(sections), ticks_per_beat: common_denominator(lines) }
-  var jugglers = List<Juggler>(), demands = List<Demand>()
+  var jugglers = List<Juggler>(), demands = read_together(lines)
   for index, section in sections {
     juggler = context.juggler(section, index)
     if jugglers.first() is some(first) and first.wishes.size != juggler.wishes.size {
@@ -51,6 +52,7 @@ pub fn parse(text: Str) -> Act {
 
   period = jugglers.first()?.wishes.size else fail whole_sheet("there's no `juggler` line")
   if period * jugglers.size > max_count { fail whole_sheet("there are more than 1,000,000 throws") }
+  demands.sort_by(demand => demand.line)
   Act { clubs, ticks_per_beat: context.ticks_per_beat, period, jugglers, demands }
 }
 
@@ -100,10 +102,19 @@ fn read_clubs(lines: [Line]) -> Count {
   fail line.mistake("`clubs` takes a whole number from 1 to 1,000,000")
 }
 
+// Returns the demand of the `together` line, if there is one.
+fn read_together(lines: [Line]) -> List<Demand> {
+  given = lines.filter(line => line.keyword is :together)
+  line = given.first() else return []
+  if not line.values.is_empty() { fail line.mistake("`together` goes on a line by itself") }
+  if given.get(1) is some(second) { fail second.mistake("`together` is given twice") }
+  [Demand { line: line.number, goal: :together }]
+}
+
 fn group_by_juggler(lines: [Line]) -> List<Section> {
   var sections = List<Section>()
   for line in lines {
-    if line.keyword is :clubs { continue }
+    if line.keyword is :clubs | :together { continue }
     if line.keyword is :juggler {
       sections.push(Section { heading: line, lines: [] })
       continue
@@ -157,7 +168,7 @@ fn Line.numbers(self) -> List<Str> {
     :selfs | :passes | :catches => @values.flat_map(span => given_ends(span))
     :want => if @values is [_, _, "of", span, ..] { given_ends(span) } else { [] }
     :throws => @values.map(word => @split_throw(word).0).filter(duration => duration != "?")
-    :clubs | :juggler | :hand | :partners => []
+    :clubs | :juggler | :hand | :partners | :together => []
   }
 }
 
@@ -194,7 +205,7 @@ fn Context.juggler(self, section: Section, index: Size) -> Juggler {
       :partners => juggler.limits.partners = line.values.map(name => @find(line, name))
       :throws => juggler.wishes = line.values.map(word => @wish(line, word, index))
       :want => {}  // This belongs to the act, which keeps all of its demands in order.
-      :clubs | :juggler => panic("a section doesn't hold these lines")
+      :clubs | :juggler | :together => panic("a section doesn't hold these lines")
     }
   }
 

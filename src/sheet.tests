@@ -157,6 +157,21 @@ test "any other form of `want` is a mistake" {
   expect complaint_about_want(values).starts_with("3: `want` takes a count and ")
 }
 
+test "`together` may be anywhere, and doesn't end a juggler's lines" {
+  var lines = ["clubs 3", "juggler A", "want 1 self", "throws ?"].map(line => line[..])
+  at = each(0..=4)
+  lines.insert(at, "together")
+  demands = parse(lines.join("\n")).demands
+  expect demands.size == 2
+    and demands[if at <= 2 { 0 } else { 1 }] == Demand { line: at + 1, goal: :together }
+}
+
+test "says what's wrong with `together`" {
+  expect complaint_about("together A") == "3: `together` goes on a line by itself"
+  expect complaint_about("together;throws ?;together") == "5: `together` is given twice"
+  expect complaint("apart").ends_with(", throws, want, together")
+}
+
 // What follows the text of a line: perhaps a comment, and then one of the `line_breaks`.
 data Ending { comment: Text?, line_break: u8 }
 
