@@ -1,29 +1,4 @@
-// Returns up to six rows with small factors of either sign.
-pub fn some_rows(edit rng: random.Rng, column_count: Size) -> List<List<Term>> {
-  var rows = List.filled(rng.below(7), List<Term>())
-  for edit terms in rows {
-    for column in 0..column_count {
-      if rng.chance(0.6) { terms.push(Term { column, factor: rng.between(-2, 3) }) }
-    }
-  }
-
-  rows
-}
-
-// Returns bounds from 0 to 2 for each column, and narrow ones for each row.
-pub fn some_bounds(edit rng: random.Rng, column_count: Size, row_count: Size) -> List<Bounds> {
-  var bounds = List<Bounds>()
-  for _ in 0..column_count {
-    bounds.push(Bounds { low: rng.below(4) / 3, high: rng.between(1, 2) })
-  }
-
-  for _ in 0..row_count {
-    low = rng.between(-1, 2)
-    bounds.push(Bounds { low, high: low + rng.below(4) })
-  }
-
-  bounds
-}
+import ./systems
 
 fn extremes(weight: F64, bounds: Bounds) -> (F64, F64) {
   (a, b) = (weight * F64(bounds.low), weight * F64(bounds.high))
@@ -34,10 +9,10 @@ fn extremes(weight: F64, bounds: Bounds) -> (F64, F64) {
 test "each answer comes with its evidence, as the bounds change" (seed: u32) {
   var rng = random.new(seed)
   column_count = rng.between(1, 6)
-  rows = some_rows(edit rng, column_count)
+  rows = systems.some_rows(edit rng, column_count)
   var simplex = Simplex.new(column_count, rows)
   for _ in 0..1000 {
-    bounds = some_bounds(edit rng, column_count, rows.size)
+    bounds = systems.some_bounds(edit rng, column_count, rows.size)
     outcome = simplex.solve(bounds)
     expect outcome is not :gave_up
     if outcome is :out_of_bounds(weights) {
