@@ -25,17 +25,20 @@ fn is_met(act: Act, want: Want, throws: [Throw]) -> Bool {
 pub fn counts(act: Act, want: Want, slot: Size, throw: Throw) -> Bool {
   claim result == rules.is_counted(act, want, slot, throw)
 
-  (thrower, catcher) = (act.juggler_of(slot), act.juggler_of(throw.landing))
-  is_of_kind = match want.kind {
+  ticks = act.duration(slot, throw)
+  is_of_kind(act, want, slot, throw.landing)
+    and max(want.durations.low else 0, 1) <= ticks <= (want.durations.high else ticks)
+}
+
+pub fn is_of_kind(act: Act, want: Want, slot: Size, landing: Size) -> Bool {
+  (thrower, catcher) = (act.juggler_of(slot), act.juggler_of(landing))
+  match want.kind {
     :selfs => want.juggler == thrower == catcher
     :passes(to) => want.juggler == thrower and thrower != catcher and (to else catcher) == catcher
     :throws => want.juggler == thrower
     :catches(from) =>
       want.juggler == catcher and thrower != catcher and (from else thrower) == thrower
   }
-
-  ticks = act.duration(slot, throw)
-  is_of_kind and max(want.durations.low else 0, 1) <= ticks <= (want.durations.high else ticks)
 }
 
 // Returns a way to split the jugglers into two sides with no pass between them, if there is one.
