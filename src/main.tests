@@ -612,3 +612,57 @@ test "a refusal names the first line that leaves no completion" with scenarios {
     )
   })
 }
+
+test "six jugglers who each want three passes get their first completion" with scenarios {
+  text = """
+    clubs 20
+    together
+    juggler Ann
+      selfs 2..4
+      passes 3..4
+      throws ? ? ? ? ? ?
+      want 3 passes
+    juggler Ben
+      selfs 2..4
+      passes 3..4
+      throws ? ? ? ? ? ?
+      want 3 passes
+    juggler Cy
+      selfs 2..4
+      passes 3..4
+      throws ? ? ? ? ? ?
+      want 3 passes
+    juggler Di
+      selfs 2..4
+      passes 3..4
+      throws ? ? ? ? ? ?
+      want 3 passes
+    juggler Ed
+      selfs 2..4
+      passes 3..4
+      throws ? ? ? ? ? ?
+      want 3 passes
+    juggler Flo
+      selfs 2..4
+      passes 3..4
+      throws ? ? ? ? ? ?
+      want 3 passes
+    """
+
+  expected = """
+    Completion 1
+      Ann  3  3  3  3>Ben  3>Cy   3>Cy
+      Ben  3  3  3  3>Ann  3>Di   3>Di
+      Cy   3  3  3  3>Di   3>Ed   3>Ed
+      Di   3  3  3  3>Cy   3>Flo  4>Flo
+      Ed   4  4  4  4>Ann  4>Ann  3>Flo
+      Flo  4  4  4  4>Ben  4>Ben  4>Ed
+
+    There are more completions. To see them, use --count or --all.
+
+    """
+
+  with_tool(() => {
+    expect run_command("--brief --count 1", input: text) == CommandResult { stdout: expected }
+  })
+}

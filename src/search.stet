@@ -7,6 +7,7 @@ part proofs/search
 import ./act { Act, Throw }
 import ./demands
 import ./lookahead { Lookahead }
+import ./planner { Planner }
 import ./routes { Route }
 import ./rules
 import ./start
@@ -24,6 +25,7 @@ pub type Search {
   pub readonly act: Act,
   routes: List<List<Route>>,
   lookahead: Lookahead,
+  planner: Planner?,
   throws: List<Throw>,   // the choices so far, for the first slots
   is_taken: List<Bool>,  // for each slot, whether one of those lands on it
   laps_left: Int,
@@ -74,6 +76,7 @@ pub fn Search.new(act: Act) -> Search {
   Search {
     act,
     lookahead: Lookahead.new(open_routes),
+    planner: Planner.of(act),
     routes: open_routes,
     throws: [],
     is_taken: List.filled(act.slot_count(), false),
@@ -133,6 +136,7 @@ pub fn Search.next(edit self) -> List<Throw>? {
     every other: List<Throw> { not (old self).is_pending(other) and not @is_pending(other) }
   }
 
+  if @throws.is_empty() and not @may_meet_demands() { @is_finished = true }
   if @is_finished { return none }
   var rejected = @take_back()  // This resumes after the previous completion, if there was one.
   var kept = @throws.size      // This many throws are still those of that completion.
@@ -203,7 +207,15 @@ fn Search.may_go_on(edit self) -> Bool {
   }
 
   proof lookahead_admits_completions(self)
-  @lookahead.may_take(@routes, @laps_left)
+  @lookahead.may_take(@routes, @laps_left) and @may_meet_demands()
+}
+
+fn Search.may_meet_demands(edit self) -> Bool {
+  claim @act == old @act and @throws == old @throws and @is_finished == old @is_finished
+  claim result or @is_stuck()
+
+  edit ahead = @planner else return true
+  ahead.can_finish(@throws) != false
 }
 
 // Jugglers can often trade throws in very many ways that all leave the same position.

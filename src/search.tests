@@ -173,6 +173,9 @@ test "lists the model's completions for eight blanks in an act of a real size" (
   act = planted.with_blanks(open_act, tosses, blanks)
   found = all_completions(act)
   expect found.has(tosses) and found == model.in_promised_order(act, model.completions(act))
+
+  demanding = model.with_demands(act, tosses, seed)
+  expect all_completions(demanding) == model.in_promised_order(act, model.completions(demanding))
 }
 
 test "demands only take completions away, and leave the rest in order" (seed: u32, drawn: u32) {
@@ -201,4 +204,45 @@ test "a lone juggler is together, and so are jugglers who are linked through oth
   )
 
   expect has_completion(sheet.parse("together;{text}".replace(";", "\n")))
+}
+
+// Returns an act of six jugglers with six blanks each. They have the same lines, but for the last.
+fn six_by_six(clubs: Int, lines: Str, last_lines: Str) -> Act {
+  var text = "clubs {clubs}"
+  for index in 0..6 {
+    text.add(";juggler J{index};selfs 2..4;passes 3..4;throws ? ? ? ? ? ?;")
+    text.add(if index < 5 { lines } else { last_lines })
+  }
+
+  sheet.parse(text.replace(";", "\n"))
+}
+
+// Sifting would never get through the completions of these acts.
+test "sees at once that the demands can't be met" {
+  (clubs, lines, last_lines) = each(
+    (20, "want 3 passes", "want 7 passes"),
+    (20, "want 3 passes", "want 3 passes;want 2 catches"),  // Each pass is paid back by a catch.
+    (20, "want 1 pass", "want 6 passes"),
+    (20, "want 1.. passes", "want 0 passes;together"),
+    (20, "want ..1 throw of 4", "want ..6 throws of 4"),  // Twenty clubs need twelve 4s.
+    (18, "", "want 0 passes;want 1 self of 4;want 5 selfs of 3"),  // That's 3+1/6 clubs.
+    (18, "want 1 throw of 3", "want 2 throws of 3"),  // The 2s and the 4s can't pair off.
+  )
+
+  expect not has_completion(six_by_six(clubs, lines, last_lines))
+}
+
+test "an act of a real size is completed as its demands ask, when that's known to be possible" (
+  seed: u32,
+) {
+  (plain, pattern) = planted.act_and_pattern(seed)
+  drawn = model.with_demands(plain, pattern, seed)
+  act = Act {
+    ..drawn,
+    demands: drawn.demands.filter(demand => model.meets(plain, demand.goal, pattern)),
+  }
+
+  var search = Search.new(act)
+  tosses = as_tosses(act, search.next() else panic("no completion was found"))
+  expect model.completions(planted.with_blanks(act, tosses, [])) == [tosses]
 }

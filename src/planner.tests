@@ -1,0 +1,42 @@
+import random
+import ./model { Toss }
+import ./search { Search }
+import ./sheet
+
+fn completions(act: Act) -> List<List<Throw>> {
+  var search = Search.new(Act { ..act, demands: [] }), found = List<List<Throw>>()
+  while search.next() is some(throws) { found.push(throws) }
+
+  found
+}
+
+fn is_wanted(act: Act, throws: [Throw]) -> Bool {
+  pattern = List.filled_by(throws.size, slot => Toss {
+    catcher: act.juggler_of(throws[slot].landing),
+    duration: act.duration(slot, throws[slot]),
+  })
+
+  act.demands.all(demand => model.meets(act, demand.goal, pattern))
+}
+
+// A wrong yes would only make the search slow, so the tests of its answers wouldn't show one.
+test "knows exactly which paths lead to a wanted completion" (seed: u32, drawn: u32) {
+  act = model.with_any_demands(each(model.small_act(seed), model.open_act(seed)), drawn)
+  var planner = Planner.of(act) else return
+  found = completions(act)
+  wanted = found.filter(throws => is_wanted(act, throws))
+  expect planner.can_finish([]) == not wanted.is_empty()
+
+  var rng = random.new(drawn)
+  for throws in rng.sample(found, min(found.size, 10)) {
+    for size in 1..=throws.size {
+      path = throws[..size]
+      expect planner.can_finish(path) == wanted.any(other => other[..size] == path)
+    }
+  }
+}
+
+test "leaves alone an act with no demands, or with more than it has room for" {
+  solo = "clubs 3\njuggler A\nthrows ?\n"
+  expect Planner.of(sheet.parse(solo + "want 1 self\n".repeat(each(0, max_rows)))) is none
+}
