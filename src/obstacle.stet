@@ -2,6 +2,7 @@
 import ./act { Act, Limits, Throw }
 import ./beats
 import ./lookahead { Lookahead }
+import ./planner { Planner }
 import ./routes { Route }
 import ./rules
 import ./search { Search }
@@ -23,11 +24,21 @@ fn demands_to_fail(act: Act) -> Size {
   var low: Size = 0, high: Size = act.demands.size
   while low < high {
     middle = (low + high) / 2
-    var search = Search.new(with_first_demands(act, middle))
-    if search.next() is none { high = middle } else { low = middle + 1 }
+    if has_completion(with_first_demands(act, middle)) { low = middle + 1 } else { high = middle }
   }
 
   low
+}
+
+// The planner may take any completion, which is much quicker than finding the first in order.
+fn has_completion(act: Act) -> Bool {
+  if Planner.of(act) is some(found) {
+    var planner = found
+    if planner.can_finish([]) is some(answer) { return answer }
+  }
+
+  var search = Search.new(act)
+  search.next() is not none
 }
 
 // Returns the most specific reason that it can find.

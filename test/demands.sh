@@ -1,0 +1,33 @@
+#!/bin/sh
+# Runs the built program on troupes with `want` and `together` lines, and times the ticket's.
+set -eu
+
+# Writes a sheet of blanks with `together` on line 2: troupe CLUBS JUGGLERS PERIOD WANT LAST_WANT.
+troupe() {
+  awk -v clubs="$1" -v jugglers="$2" -v period="$3" -v want="$4" -v last="$5" 'BEGIN {
+    print "clubs " clubs "\ntogether"
+    for (j = 1; j <= jugglers; j++) {
+      printf "juggler J%d\nselfs 2..4\npasses 3..4\nthrows", j
+      for (beat = 0; beat < period; beat++) printf " ?"
+      print "\nwant " (j < jugglers ? want : last)
+    }
+  }' > sheet
+}
+
+# Runs the sheet: expect_answer SECONDS EXIT_CODE TEXT. Only processor time counts, so a busy
+# machine doesn't fail it.
+expect_answer() {
+  code=0
+  (ulimit -t "$1" && exec "$PROGRAM" sheet) > out 2>&1 || code=$?
+  if [ "$code" != "$2" ] || ! grep -qF -- "$3" out; then
+    echo "expected exit code $2 and '$3' within $1 s, but got $code: $(tail -n 1 out)"
+    exit 1
+  fi
+}
+
+for clubs in 18 19 20 21; do
+  troupe "$clubs" 6 6 '3 passes' '3 passes'
+  expect_answer 2 0 'Completion 3'
+  troupe "$clubs" 6 6 '3 passes' '7 passes'
+  expect_answer 2 1 "line 32 can't be met"
+done
