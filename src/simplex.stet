@@ -12,7 +12,7 @@ pub data Bounds { low: Int, high: Int }
 pub type Outcome = in_bounds | out_of_bounds(weights: List<F64>) | gave_up
 
 const tolerance = 1e-6       // A value may be this far out of bounds.
-const smallest_pivot = 1e-7  // Dividing by less would magnify rounding errors.
+const smallest_pivot = 1e-5  // Dividing by less would magnify rounding errors.
 const noise = 1e-11          // Less than this is taken for 0.
 
 // Rounding errors build up, so it starts afresh after this many pivots for each row.
@@ -49,7 +49,8 @@ pub fn Simplex.new(column_count: Size, rows: [List<Term>]) -> Simplex {
 
 fn Simplex.column_count(self) -> Size { @entries.size - @rows.size }
 
-fn Simplex.start_afresh(edit self) {
+// Forgets where the last call ended, and so its rounding errors.
+pub fn Simplex.start_afresh(edit self) {
   (column_count, row_count) = (@column_count(), @rows.size)
   @values = List.filled(@entries.size, 0.0)
   @basis = List.filled_by(row_count, row => Size(column_count + row))

@@ -51,7 +51,11 @@ pub fn Solver.solve(edit self, take bounds: List<Bounds>) -> Answer {
   }
 
   if bounds.any(each => each.low > each.high) { return :impossible }
-  @branch(edit bounds, none)
+  answer = @branch(edit bounds, none)
+
+  // Whatever spoiled this answer would spoil the next ones too.
+  if answer is :unknown { @simplex.start_afresh() }
+  answer
 }
 
 // `narrowed` is the variable whose bounds the caller has just narrowed.
@@ -124,7 +128,7 @@ fn Solver.rounded(self, bounds: [Bounds]) -> Answer {
 
 // Any weights are safe to try, so these only have to keep the proportions.
 fn whole_weights(weights: [F64]) -> List<Int> {
-  largest = 1 << 30
+  largest = 1 << 36
   var heaviest = 0.0
   for weight in weights { heaviest = max(heaviest, weight.abs()) }
 
