@@ -10,6 +10,9 @@ pub fn Choice.shortest_throw(self) -> Throw {
   Throw { landing: @route.landing, laps: @route.fewest_laps }
 }
 
+pub fn Choice.thrower(self, act: Act) -> Size { act.juggler_of(@slot) }
+pub fn Choice.duration(self, act: Act) -> Int { act.duration(@slot, @shortest_throw()) }
+
 pub fn all(act: Act) -> List<Choice> {
   var found = List<Choice>()
   for slot, open_routes in routes.all(act) {

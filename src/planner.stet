@@ -13,7 +13,7 @@ import ./solver { Solver }
 const max_rows = 5_000
 
 // Only this many of the shortest durations get a tally, since an act with no limits has very many.
-const tallied_durations = 8
+const tallied_durations = 4
 
 data Tally { terms: List<Term>, bounds: Bounds }
 
@@ -78,21 +78,28 @@ fn want_tally(act: Act, open: [Choice], want: Want) -> Tally {
 // These rule nothing out by their bounds, but they have to be whole numbers. When the demands call
 // for half a club or half a 4, the solver sees it here, without trying each place for it.
 fn revealing_tallies(act: Act, open: [Choice]) -> List<Tally> {
-  var tallies = List<Tally>()
+  var durations = open.map(choice => choice.duration(act)).sorted()
+  durations.dedup()
+  durations.truncate(tallied_durations)
+  var tallies =
+    durations.map(ticks => count(open, 0, none, choice => choice.duration(act) == ticks))
   for juggler in 0..act.jugglers.size {
-    tallies.push(tally(open, 0, none, choice => if act.juggler_of(choice.slot) == juggler {
+    tallies.push(tally(open, 0, none, choice => if choice.thrower(act) == juggler {
       choice.route.fewest_laps
     } else {
       0
     }))
-  }
 
-  var durations = open.map(choice => act.duration(choice.slot, choice.shortest_throw())).sorted()
-  durations.dedup()
-  for ticks in durations.first_items(tallied_durations) {
-    tallies.push(
-      count(open, 0, none, choice => act.duration(choice.slot, choice.shortest_throw()) == ticks)
-    )
+    for ticks in durations {
+      tallies.push(
+        count(
+          open,
+          0,
+          none,
+          choice => choice.thrower(act) == juggler and choice.duration(act) == ticks,
+        )
+      )
+    }
   }
 
   tallies
@@ -104,8 +111,7 @@ fn crossing_tally(act: Act, open: [Choice], sides: [Bool]) -> Tally {
     open,
     1,
     none,
-    choice => sides[act.juggler_of(choice.slot)]
-      and not sides[act.juggler_of(choice.route.landing)],
+    choice => sides[choice.thrower(act)] and not sides[act.juggler_of(choice.route.landing)],
   )
 }
 

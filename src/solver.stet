@@ -12,6 +12,7 @@ pub type Solver {
   pub readonly rows: List<List<Term>>,
   simplex: Simplex,
   failures: List<Size>,  // for each variable, how often a branch on it has failed at once
+  branches_left: Int = 0,
 }
 
 pub spec fn row_sum(terms: [Term], columns: [Int]) -> Int {
@@ -51,11 +52,22 @@ pub fn Solver.solve(edit self, take bounds: List<Bounds>) -> Answer {
   }
 
   if bounds.any(each => each.low > each.high) { return :impossible }
-  answer = @branch(edit bounds, none)
 
-  // Whatever spoiled this answer would spoil the next ones too.
-  if answer is :unknown { @simplex.start_afresh() }
-  answer
+  // A poor first split can double all the work below it, so a long search starts over, with more
+  // patience and with what it has learned of the failures.
+  var patience = 50
+  loop {
+    @branches_left = patience
+    answer = @branch(edit bounds, none)
+    if answer is not :unknown { return answer }
+    if @branches_left >= 0 { break }
+    patience += patience / 2
+    for edit count in @failures { count /= 2 }
+  }
+
+  // Whatever rounding error spoiled this answer would spoil the next ones too.
+  @simplex.start_afresh()
+  :unknown
 }
 
 // `narrowed` is the variable whose bounds the caller has just narrowed.
@@ -66,6 +78,8 @@ fn Solver.branch(edit self, edit bounds: List<Bounds>, narrowed: Size?) -> Answe
     every columns: List<Int> { not is_solution(@rows, bounds, columns) }
   }
 
+  @branches_left -= 1
+  if @branches_left < 0 { return :unknown }
   match @simplex.solve(bounds) {
     :in_bounds => {}
     :gave_up => return :unknown
