@@ -67,9 +67,13 @@ pub fn Simplex.solve(edit self, bounds: [Bounds]) -> Outcome {
   if @pivots_left < pivots_per_row * (@rows.size + 1) { @start_afresh() }
   @move_to_bounds(bounds)
 
-  // Any costs would do, but equal ones would let the pivots go round in circles.
+  // Any costs would do, but equal ones would let the pivots go round in circles. With the sums
+  // nearly free to move, it tends to change few columns.
   var costs = List<F64>()
-  for _ in bounds { costs.push(1.0 + @rng.float()) }
+  for variable in 0..bounds.size {
+    costs.push(if variable < @column_count() { 1.0 + @rng.float() } else { 0.01 * @rng.float() })
+  }
+
   while @worst_place(bounds) is some(place) {
     if @pivots_left == 0 { return :gave_up }
     @pivots_left -= 1

@@ -6,13 +6,16 @@ import ./simplex { Bounds, Simplex, Term }
 
 pub type Answer = solved(columns: List<Int>) | impossible | unknown
 
+const first_patience = 50
+
 // The variables are the columns, and then the rows' sums.
 pub type Solver {
   pub readonly column_count: Size,
   pub readonly rows: List<List<Term>>,
   simplex: Simplex,
   failures: List<Size>,  // for each variable, how often a branch on it has failed at once
-  branches_left: Int = 0,
+  patience: Int = 0,     // how many branches this try may take
+  branches: Int = 0,     // how many it has taken
 }
 
 pub spec fn row_sum(terms: [Term], columns: [Int]) -> Int {
@@ -55,13 +58,13 @@ pub fn Solver.solve(edit self, take bounds: List<Bounds>) -> Answer {
 
   // A poor first split can double all the work below it, so a long search starts over, with more
   // patience and with what it has learned of the failures.
-  var patience = 50
+  @patience = first_patience
   loop {
-    @branches_left = patience
+    @branches = 0
     answer = @branch(edit bounds, none)
     if answer is not :unknown { return answer }
-    if @branches_left >= 0 { break }
-    patience += patience / 2
+    if @branches <= @patience { break }
+    @patience += @patience / 2
     for edit count in @failures { count /= 2 }
   }
 
@@ -78,8 +81,8 @@ fn Solver.branch(edit self, edit bounds: List<Bounds>, narrowed: Size?) -> Answe
     every columns: List<Int> { not is_solution(@rows, bounds, columns) }
   }
 
-  @branches_left -= 1
-  if @branches_left < 0 { return :unknown }
+  @branches += 1
+  if @branches > @patience { return :unknown }
   match @simplex.solve(bounds) {
     :in_bounds => {}
     :gave_up => return :unknown
@@ -107,15 +110,17 @@ fn Solver.branch(edit self, edit bounds: List<Bounds>, narrowed: Size?) -> Answe
   answer
 }
 
-// Returns a variable that isn't a whole number yet. Splitting a sum settles many columns at once,
-// and a variable that has failed before is likely to be near the trouble again.
+// Returns a variable that isn't a whole number yet. One that has failed before is likely to be near
+// the trouble again. Splitting columns is the quick way to a solution, so the first try does that,
+// but splitting a sum rules out much more.
 fn Solver.variable_to_split(self) -> Size? {
   var best: Size? = none, best_score = 0.0
   for variable in @simplex.basis {
     value = @simplex.values[variable]
     fraction = (value - value.round()).abs()
-    if fraction < 1e-5 { continue }
-    reach = if variable < @column_count { 1.0 } else { 10.0 }
+    is_sum = variable >= @column_count
+    if fraction < 1e-5 or (is_sum and @patience == first_patience) { continue }
+    reach = if is_sum { 10.0 } else { 1.0 }
     score = fraction * reach * (F64(@failures[variable]) + 0.01)
     if score > best_score { (best, best_score) = (variable, score) }
   }
