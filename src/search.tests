@@ -1,5 +1,5 @@
 import random
-import ./act { Juggler, Limits, Wish }
+import ./act { Demand, Juggler, Limits, Want, Wish }
 import ./model { Toss }
 import ./planted
 import ./sheet
@@ -119,6 +119,20 @@ test "doesn't go through every way for the beginners to pass, when the others ar
   // The three can't keep up ten clubs, since that would take one pass alone.
   trio = Group { name: "Expert", size: 3, selfs: "3", passes: "4" }
   expect not has_completion(act_of_groups(40, 1, [beginners(10), trio]))
+}
+
+// The search can't remember dead ends here, so the planner has to see them.
+test "nor does it when there's a demand" {
+  want = Want { juggler: 0, fewest: 1, most: none, kind: :passes(none) }
+  demanded: List<Demand> = [Demand { line: 1, goal: :want(want) }]
+  ring = Group { name: "Expert", size: 4, selfs: "3", passes: "5..6", is_ring: true }
+  expect has_completion(Act { ..act_of_groups(35, 7, [beginners(6), ring]), demands: demanded })
+
+  trio = Group { name: "Expert", size: 3, selfs: "3", passes: "4" }
+  expect not has_completion(Act {
+    ..act_of_groups(40, 1, [beginners(10), trio]),
+    demands: demanded,
+  })
 }
 
 // Ten beginners can pass in millions of ways on each beat, so this only ends if the search doesn't
@@ -245,4 +259,10 @@ test "an act of a real size is completed as its demands ask, when that's known t
   var search = Search.new(act)
   tosses = as_tosses(act, search.next() else panic("no completion was found"))
   expect model.completions(planted.with_blanks(act, tosses, [])) == [tosses]
+}
+
+test "an act that's too large to plan is still sifted" {
+  act = sheet.parse("clubs 3\njuggler A\nmax 5\nthrows ? ?" + "\nwant 1 self of 4..".repeat(5000))
+  expect Planner.of(act) is none
+  expect all_completions(act).map(tosses => tosses[0].duration) == [2, 4, 1, 5]
 }
