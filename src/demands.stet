@@ -49,6 +49,18 @@ pub fn unlinked_sides(act: Act, throws: [Throw]) -> List<Bool>? {
   // Each juggler's group is named for one of its members.
   var groups = List.filled_by(act.jugglers.size, juggler => Int(juggler))
   for slot, throw in throws {
+    invariant groups.size == act.jugglers.size
+    invariant every done in 0..slot {
+      groups[rules.owner(act, done)] == groups[rules.owner(act, throws[done].landing)]
+    }
+
+    // A split that no pass crosses never divides a group.
+    invariant every other: List<Bool> {
+      if other.size == groups.size and not rules.has_crossing(act, other, throws) {
+        every juggler, group in groups { other.get(group) == other[juggler] }
+      }
+    }
+
     (kept, merged) = (groups[act.juggler_of(slot)], groups[act.juggler_of(throw.landing)])
     if kept != merged {
       groups = groups.map(group => if group == merged { kept } else { group })
@@ -56,5 +68,6 @@ pub fn unlinked_sides(act: Act, throws: [Throw]) -> List<Bool>? {
   }
 
   sides = groups.map(group => group == groups[0])
+  prove sides[0] and not rules.has_crossing(act, sides, throws)
   if sides.has(false) { sides } else { none }
 }

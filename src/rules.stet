@@ -129,16 +129,16 @@ pub spec fn is_split(act: Act, sides: [Bool]) -> Bool {
   sides.size == act.jugglers.size and sides.has(true) and sides.has(false)
 }
 
-pub spec fn crosses(act: Act, sides: [Bool], slot: Int, throw: Throw) -> Bool {
-  sides.get(owner(act, slot)) != sides.get(owner(act, throw.landing))
+pub spec fn has_crossing(act: Act, sides: [Bool], throws: [Throw]) -> Bool {
+  any slot in 0..throws.size {
+    sides.get(owner(act, slot)) != sides.get(owner(act, throws[slot].landing))
+  }
 }
 
 // However the jugglers are split in two, some pass links the sides.
 pub spec fn is_one_group(act: Act, throws: [Throw]) -> Bool {
   every sides: List<Bool> {
-    if is_split(act, sides) {
-      any slot in 0..throws.size { crosses(act, sides, slot, throws[slot]) }
-    }
+    if is_split(act, sides) { has_crossing(act, sides, throws) }
   }
 }
 

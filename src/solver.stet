@@ -2,6 +2,8 @@
 //
 // This is branch and bound. The simplex method proposes, and each of its answers is checked in
 // exact arithmetic, so a rounding error can only cost time.
+part proofs/solver
+
 import ./simplex { Bounds, Simplex, Term }
 
 pub type Answer = solved(columns: List<Int>) | impossible | unknown
@@ -24,17 +26,20 @@ pub spec fn row_sum(terms: [Term], columns: [Int]) -> Int {
 
 pub spec fn holds(bounds: Bounds, value: Int) -> Bool { bounds.low <= value <= bounds.high }
 
+pub spec fn are_within(bounds: [Bounds], columns: [Int]) -> Bool {
+  columns.size <= bounds.size and every column, value in columns { holds(bounds[column], value) }
+}
+
 pub spec fn is_solution(rows: [List<Term>], bounds: [Bounds], columns: [Int]) -> Bool {
-  bounds.size == columns.size + rows.size and every variable in 0..bounds.size {
-    holds(
-      bounds[variable],
-      if variable < columns.size {
-        columns[variable]
-      } else {
-        row_sum(rows[variable - columns.size], columns)
-      },
-    )
-  }
+  bounds.size == columns.size + rows.size
+    and are_within(bounds, columns)
+    and every row, terms in rows { holds(bounds[columns.size + row], row_sum(terms, columns)) }
+}
+
+// The same as a row's sum, with a factor for every column.
+pub spec fn weighted_sum(factors: [Int], columns: [Int]) -> Int {
+  last = factors.last() else return 0
+  weighted_sum(factors[..factors.size - 1], columns) + last * (columns.get(factors.size - 1) else 0)
 }
 
 pub fn Solver.new(column_count: Size, rows: [List<Term>]) -> Solver {
@@ -166,17 +171,64 @@ fn refutes(rows: [List<Term>], bounds: [Bounds], weights: [Int]) -> Bool {
 
   var factors = List.filled(bounds.size - rows.size, 0), needed: i128 = 0
   for row, terms in rows {
+    invariant factors.size == bounds.size - rows.size
+    invariant every columns: List<Int> {
+      if is_solution(rows, bounds, columns) { needed <= weighted_sum(factors, columns) }
+    }
+
     weight = weights[row]
     if weight == 0 { continue }
     each = bounds[factors.size + row]
-    needed += i128(weight) * if weight > 0 { each.low } else { each.high }
-    for term in terms { factors[term.column] += weight * term.factor }
+    end = if weight > 0 { each.low } else { each.high }
+    prove every columns: List<Int> {
+      if is_solution(rows, bounds, columns) { weight * end <= weight * row_sum(terms, columns) }
+    }
+
+    needed += i128(weight) * end
+    add_row(edit factors, terms, weight)
+  }
+
+  greatest_sum(factors, bounds) < needed
+}
+
+fn add_row(edit factors: List<Int>, terms: [Term], weight: Int) {
+  claim factors.size == (old factors).size
+  claim every columns: List<Int> {
+    weighted_sum(factors, columns)
+      == weighted_sum(old factors, columns) + weight * row_sum(terms, columns)
+  }
+
+  for done, term in terms {
+    invariant factors.size == (old factors).size
+    invariant every columns: List<Int> {
+      weighted_sum(factors, columns)
+        == weighted_sum(old factors, columns) + weight * row_sum(terms[..done], columns)
+    }
+
+    spec before = factors
+    factors[term.column] += weight * term.factor
+    proof one_factor_grows(before, factors, term.column, weight * term.factor, factors.size)
+  }
+}
+
+fn greatest_sum(factors: [Int], bounds: [Bounds]) -> i128 {
+  require factors.size <= bounds.size
+  claim every columns: List<Int> {
+    if are_within(bounds, columns) and columns.size == factors.size {
+      weighted_sum(factors, columns) <= result
+    }
   }
 
   var most: i128 = 0
   for column, factor in factors {
+    invariant every columns: List<Int> {
+      if are_within(bounds, columns) and columns.size == factors.size {
+        weighted_sum(factors[..column], columns) <= most
+      }
+    }
+
     most += i128(factor) * if factor > 0 { bounds[column].high } else { bounds[column].low }
   }
 
-  most < needed
+  most
 }
