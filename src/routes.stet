@@ -17,7 +17,7 @@ pub spec fn is_sound(act: Act, slot: Int, route: Route) -> Bool {
   }
 }
 
-spec fn is_useful(act: Act, slot: Int, throw: Throw) -> Bool {
+pub spec fn is_useful(act: Act, slot: Int, throw: Throw) -> Bool {
   throw.laps <= act.clubs and rules.is_allowed(act, slot, throw)
 }
 
@@ -28,6 +28,10 @@ pub spec fn is_complete(act: Act, slot: Int, routes: [Route]) -> Bool {
       any route in routes { route.covers(throw) }
     }
   }
+}
+
+pub spec fn never_overlap(routes: [Route]) -> Bool {
+  every throw: Throw { routes.count(route => route.covers(throw)) <= 1 }
 }
 
 // Returns the routes that the wishes and limits leave open from each slot.
@@ -45,7 +49,7 @@ pub fn all(act: Act) -> List<List<Route>> {
 pub fn from_slot(act: Act, slot: Size) -> List<Route> {
   require slot < act.slot_count()
   claim every route in result { is_sound(act, slot, route) }
-  claim is_complete(act, slot, result)
+  claim is_complete(act, slot, result) and never_overlap(result)
 
   // No limit rules out an empty hand that the coach fixed.
   claim every throw: Throw {
@@ -62,6 +66,10 @@ pub fn from_slot(act: Act, slot: Size) -> List<Route> {
       }
     }
 
+    invariant every throw: Throw {
+      found.count(route => route.covers(throw)) <= if throw.landing < landing { 1 } else { 0 }
+    }
+
     if between(act, slot, landing) is some(route) { found.push(route) }
   }
 
@@ -70,7 +78,7 @@ pub fn from_slot(act: Act, slot: Size) -> List<Route> {
 
 fn between(act: Act, slot: Size, landing: Size) -> Route? {
   require slot < act.slot_count() and landing < act.slot_count()
-  claim if result is some(route) { is_sound(act, slot, route) }
+  claim if result is some(route) { is_sound(act, slot, route) and route.landing == landing }
 
   claim every throw: Throw {
     if throw.landing == landing and is_useful(act, slot, throw) {
