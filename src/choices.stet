@@ -12,6 +12,7 @@ pub fn Choice.shortest_throw(self) -> Throw {
 }
 
 pub fn Choice.thrower(self, act: Act) -> Size { act.juggler_of(@slot) }
+pub fn Choice.catcher(self, act: Act) -> Size { act.juggler_of(@route.landing) }
 pub fn Choice.duration(self, act: Act) -> Int { act.duration(@slot, @shortest_throw()) }
 
 pub spec fn Choice.covers(self, slot: Int, throw: Throw) -> Bool {

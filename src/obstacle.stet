@@ -11,7 +11,12 @@ pub fn explain(act: Act) -> Text {
   proved require every throws: List<Throw> { not rules.is_wanted(act, throws) }
 
   count = demands_to_fail(act)
-  if count == 0 { return why_nothing_fits(with_first_demands(act, 0)) }
+  if count == 0 {
+    plain = with_first_demands(act, 0)
+    prove every throws: List<Throw> { rules.meets_demands(plain, throws) }
+    return why_nothing_fits(plain)
+  }
+
   others = if count > 1 { " along with the `want` and `together` lines above it" } else { "" }
   "line {act.demands[count - 1].line} can't be met{others}"
 }
@@ -21,8 +26,15 @@ fn with_first_demands(act: Act, count: Size) -> Act { Act { ..act, demands: act.
 // Returns how many of the demands, from the top, it takes to leave no completion. A demand only
 // takes completions away, so this can bisect.
 fn demands_to_fail(act: Act) -> Size {
+  proved require every throws: List<Throw> { not rules.is_wanted(act, throws) }
+  claim result <= act.demands.size
+    and every throws: List<Throw> { not rules.is_wanted(with_first_demands(act, result), throws) }
+
   var low: Size = 0, high: Size = act.demands.size
   while low < high {
+    invariant low <= high <= act.demands.size
+      and every throws: List<Throw> { not rules.is_wanted(with_first_demands(act, high), throws) }
+
     middle = (low + high) / 2
     if has_completion(with_first_demands(act, middle)) { low = middle + 1 } else { high = middle }
   }
@@ -32,10 +44,12 @@ fn demands_to_fail(act: Act) -> Size {
 
 // The planner may take any completion, which is much quicker than finding the first in order.
 fn has_completion(act: Act) -> Bool {
-  if Planner.of(act) is some(found) {
-    var planner = found
-    if planner.can_finish([]) is some(answer) { return answer }
+  claim every throws: List<Throw> {
+    if rules.is_wanted(act, throws) { result }
   }
+
+  var planner = Planner.of(act)
+  if edit planner is some(ahead) and ahead.can_finish([]) is some(answer) { return answer }
 
   var search = Search.new(act)
   search.next() is not none

@@ -52,6 +52,7 @@ pub type Search {
       and @lookahead.open_slots()[slot] == (slot >= @throws.size)
   }
   claim every position in @dead_ends { is_dead_end(@act, position) }
+  claim if @planner is some(ahead) { ahead.act == @act }
 
 // The throws are a wanted completion that `next` has yet to return.
 pub spec fn Search.is_pending(self, throws: [Throw]) -> Bool {

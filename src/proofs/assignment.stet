@@ -306,7 +306,7 @@ proof fn gains_add_up(
   if end > 0 { gains_add_up(state, picks, weights, picked, kept, end - 1) }
 }
 
-proof fn weighs_the_same(columns: [Int], weights: [Int]) {
+pub proof fn weighs_the_same(columns: [Int], weights: [Int]) {
   require columns.all_distinct(column => column),
     every column in columns { 0 <= column < columns.size }
   claim columns.sum(column => weights.get(column) else 0)

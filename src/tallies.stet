@@ -1,0 +1,211 @@
+// States the rules and the demands as bounds on sums over the choices that a pattern makes.
+part proofs/tallies
+
+import ./act { Act, Throw, Want }
+import ./assignment
+import ./choices { Choice }
+import ./demands
+import ./routes
+import ./rules
+import ./simplex { Bounds, Term }
+import ./solver { row_sum, weighted_sum }
+import ./theorems
+
+// Only this many of the shortest durations get a tally, since an act with no limits has very many.
+const tallied_durations = 4
+
+// It has a column for each choice, which is 1 if the pattern makes that choice, and otherwise 0.
+pub data Tally { terms: List<Term>, bounds: Bounds }
+
+pub spec fn columns_for(open: [Choice], throws: [Throw]) -> [Int] {
+  open.map(choice => if choice.is_made_by(throws) { 1 } else { 0 })
+}
+
+// Every wanted completion is within the tally's bounds.
+pub spec fn Tally.is_sound(self, act: Act, open: [Choice]) -> Bool {
+  opaque
+  every throws: List<Throw> {
+    if rules.is_wanted(act, throws) {
+      solver.holds(@bounds, row_sum(@terms, columns_for(open, throws)))
+    }
+  }
+}
+
+pub spec fn Tally.has_factors(self, factors: [Int]) -> Bool {
+  every columns: List<Int> { row_sum(@terms, columns) == weighted_sum(factors, columns) }
+}
+
+// The first two tallies are of the fewest and the most laps that the choices take.
+pub spec fn start_with_laps(act: Act, open: [Choice], tallies: [Tally]) -> Bool {
+  tallies.size >= 2
+    and tallies[0].has_factors(open.map(choice => Int(choice.route.fewest_laps)))
+    and tallies[1].has_factors(open.map(choice => Int(choice.route.most_laps)))
+    and tallies[0].bounds.high == act.clubs
+    and tallies[1].bounds.low == act.clubs
+}
+
+// Returns how many tallies `all` may make, without making them.
+pub fn count(act: Act) -> Int {
+  2 + 2 * act.slot_count() + act.demands.size + (act.jugglers.size + 1) * (tallied_durations + 1)
+}
+
+// Returns the tallies for everything but `together`.
+pub fn all(act: Act, open: [Choice]) -> List<Tally> {
+  proved require choices.are_for(act, open)
+  claim start_with_laps(act, open, result)
+  claim every each in result { each.is_sound(act, open) }
+
+  var tallies = of_laps(act, open)
+  for slot in 0..act.slot_count() {
+    invariant start_with_laps(act, open, tallies)
+    invariant every each in tallies { each.is_sound(act, open) }
+
+    tallies.push(of_throws_from(act, open, slot))
+    tallies.push(of_landings_on(act, open, slot))
+  }
+
+  for demand in act.demands {
+    invariant start_with_laps(act, open, tallies)
+    invariant every each in tallies { each.is_sound(act, open) }
+
+    if demand.goal is :want(want) { tallies.push(of_want(act, open, want)) }
+  }
+
+  tallies + revealing(act, open)
+}
+
+spec fn is_in_range(act: Act, open: [Choice], factors: [Int], low: Int?, high: Int?) -> Bool {
+  every throws: List<Throw> {
+    if rules.is_wanted(act, throws) {
+      (if low is some(least) { least <= weighted_sum(factors, columns_for(open, throws)) })
+        and (if high is some(most) { weighted_sum(factors, columns_for(open, throws)) <= most })
+    }
+  }
+}
+
+// A bound that's left out is as wide as the factors allow.
+fn tally(act: Act, open: [Choice], factors: [Int], low: Int?, high: Int?) -> Tally {
+  proved require is_in_range(act, open, factors, low, high)
+  claim result.is_sound(act, open) and result.has_factors(factors)
+  claim (low is none or low == result.bounds.low) and (high is none or high == result.bounds.high)
+
+  var terms = List<Term>(), least = 0, most = 0
+  for column, factor in factors {
+    invariant every columns: List<Int> {
+      row_sum(terms, columns) == weighted_sum(factors[..column], columns)
+    }
+
+    invariant every throws: List<Throw> {
+      least <= weighted_sum(factors[..column], columns_for(open, throws)) <= most
+    }
+
+    if factor != 0 { terms.push(Term { column, factor }) }
+    least += min(factor, 0)
+    most += max(factor, 0)
+  }
+
+  Tally { terms, bounds: Bounds { low: low else least, high: high else most } }
+}
+
+fn one_if(condition: Bool) -> Int {
+  if condition { 1 } else { 0 }
+}
+
+fn of_laps(act: Act, open: [Choice]) -> List<Tally> {
+  proved require choices.are_for(act, open)
+  claim start_with_laps(act, open, result)
+  claim every each in result { each.is_sound(act, open) }
+
+  fewest = open.map(choice => Int(choice.route.fewest_laps))
+  most = open.map(choice => Int(choice.route.most_laps))
+  prove every throws: List<Throw> {
+    if rules.is_wanted(act, throws) {
+      weighted_sum(fewest, columns_for(open, throws))
+        <= act.clubs
+        <= weighted_sum(most, columns_for(open, throws))
+    }
+  } by {
+    if rules.is_wanted(act, throws) { laps_bracket_clubs(act, open, throws, []) }
+  }
+
+  [tally(act, open, fewest, none, act.clubs), tally(act, open, most, act.clubs, none)]
+}
+
+fn of_throws_from(act: Act, open: [Choice], slot: Size) -> Tally {
+  proved require choices.are_for(act, open) and slot < rules.slot_count(act)
+  claim result.is_sound(act, open)
+
+  factors = open.map(choice => one_if(choice.slot == slot))
+  proof slot_throws_once(act, open, factors, slot)
+  tally(act, open, factors, 1, 1)
+}
+
+fn of_landings_on(act: Act, open: [Choice], slot: Size) -> Tally {
+  proved require choices.are_for(act, open) and slot < rules.slot_count(act)
+  claim result.is_sound(act, open)
+
+  factors = open.map(choice => one_if(choice.route.landing == slot))
+  proof slot_is_landed_on_once(act, open, factors, slot)
+  tally(act, open, factors, 1, 1)
+}
+
+fn of_want(act: Act, open: [Choice], want: Want) -> Tally {
+  proved require choices.are_for(act, open)
+  proved require any demand in act.demands { demand.goal == :want(want) }
+  claim result.is_sound(act, open)
+
+  factors =
+    open.map(choice => one_if(demands.counts(act, want, choice.slot, choice.shortest_throw())))
+  proof want_is_met(act, open, factors, want)
+  tally(act, open, factors, want.fewest, want.most)
+}
+
+// For `together`, some pass has to go from the one side to the other.
+pub fn of_crossings(act: Act, open: [Choice], sides: [Bool]) -> Tally {
+  proved require choices.are_for(act, open) and rules.is_split(act, sides)
+  proved require any demand in act.demands { demand.goal is :together }
+  claim result.is_sound(act, open)
+
+  factors =
+    open.map(choice => one_if(sides[choice.thrower(act)] and not sides[choice.catcher(act)]))
+  proof some_pass_leaves(act, open, factors, sides)
+  tally(act, open, factors, 1, none)
+}
+
+// These rule nothing out by their bounds, but they have to be whole numbers. When the demands call
+// for half a club or half a 4, the solver sees it here, without trying each place for it.
+fn revealing(act: Act, open: [Choice]) -> List<Tally> {
+  claim every each in result { each.is_sound(act, open) }
+
+  var durations = open.map(choice => choice.duration(act)).sorted()
+  durations.dedup()
+  durations.truncate(tallied_durations)
+  var tallies =
+    durations.map(ticks => unbounded(act, open, choice => one_if(choice.duration(act) == ticks)))
+  for juggler in 0..act.jugglers.size {
+    tallies.push(
+      unbounded(
+        act,
+        open,
+        choice => one_if(choice.thrower(act) == juggler) * choice.route.fewest_laps,
+      )
+    )
+    for ticks in durations {
+      tallies.push(
+        unbounded(
+          act,
+          open,
+          choice => one_if(choice.thrower(act) == juggler and choice.duration(act) == ticks),
+        )
+      )
+    }
+  }
+
+  tallies
+}
+
+fn unbounded(act: Act, open: [Choice], factor: fn(Choice) -> Int) -> Tally {
+  claim result.is_sound(act, open)
+
+  tally(act, open, open.map(factor), none, none)
+}
