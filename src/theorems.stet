@@ -1,5 +1,5 @@
 // Why a throw for each slot, with no two landing together, makes a pattern that can be juggled.
-import ./act { Act, Throw }
+import ./act { Act, Throw, Want }
 import ./rules { are_allowed, delivers, duration, land_apart, lap, owner, slot_count, time }
 import ./start { StartingClub }
 
@@ -180,4 +180,35 @@ proof fn caught_after_laps(act: Act, from: Int, throw: Throw, to: Int, round: In
     == (delivers(act, from, throw, to) and round >= throw.laps)
 
   delivers_to_landing(act, from, throw, to)
+}
+
+spec fn passes_club(act: Act, throws: [Throw], slot: Int) -> Bool {
+  0 <= slot < throws.size
+    and duration(act, slot, throws[slot]) > 0
+    and owner(act, slot) != owner(act, throws[slot].landing)
+}
+
+// With `together`, nobody in a troupe is left to juggle alone.
+pub proof fn nobody_is_left_out(act: Act, throws: [Throw], juggler: Int) {
+  require rules.is_wanted(act, throws), any demand in act.demands { demand.goal is :together }
+  require act.jugglers.size > 1, 0 <= juggler < act.jugglers.size
+  claim any slot in 0..throws.size {
+    passes_club(act, throws, slot)
+      and (owner(act, slot) == juggler or owner(act, throws[slot].landing) == juggler)
+  }
+
+  sides = range_list(0, act.jugglers.size).map(other => other == juggler)
+  prove sides[juggler] and not sides[if juggler == 0 { 1 } else { 0 }]
+  prove rules.is_split(act, sides) and rules.has_crossing(act, sides, throws)
+}
+
+// A coach who asks for a pass to someone gets a real pass, from that juggler to that catcher.
+pub proof fn wanted_pass_is_thrown(act: Act, throws: [Throw], want: Want, catcher: Size) {
+  require rules.is_wanted(act, throws), any demand in act.demands { demand.goal == :want(want) }
+  require want.kind == :passes(catcher), want.fewest > 0
+  claim any slot in 0..throws.size {
+    passes_club(act, throws, slot)
+      and owner(act, slot) == want.juggler
+      and owner(act, throws[slot].landing) == catcher
+  }
 }
