@@ -30,6 +30,7 @@ pub type Simplex {
   pub readonly basis: List<Size> = [],
   is_basic: List<Bool> = [],
   inverse: List<List<F64>> = [],  // for each of the basis, the mix of equations that solves for it
+  norms: List<F64> = [],          // for each mix, the sum of its squares
   pivots_left: Int = 0,
   rng: random.Rng = random.new(0),
 }
@@ -57,6 +58,7 @@ pub fn Simplex.start_afresh(edit self) {
   @is_basic = List.filled_by(@entries.size, variable => variable >= column_count)
   @inverse = List.filled(row_count, List.filled(row_count, 0.0))
   for row in 0..row_count { @inverse[row][row] = 1.0 }
+  @norms = List.filled(row_count, 1.0)
   @pivots_left = 2 * pivots_per_row * (row_count + 1)
 }
 
@@ -118,7 +120,7 @@ fn Simplex.worst_place(self, bounds: [Bounds]) -> Size? {
     value = @values[variable]
     excess = max(F64(bounds[variable].low) - value, value - F64(bounds[variable].high))
     if excess <= tolerance { continue }
-    score = excess * excess / @inverse[place].sum(weight => weight * weight)
+    score = excess * excess / max(@norms[place], noise)
     if score > worst_score { (worst, worst_score) = (place, score) }
   }
 
@@ -175,9 +177,16 @@ fn Simplex.pivot(edit self, place: Size, entering: Size, target: F64) {
     if weight != 0.0 { scaled.push(Entry { row, factor: weight }) }
   }
 
+  @norms[place] = scaled.sum(entry => entry.factor * entry.factor)
   for other, effect in effects {
     if other == place or effect.abs() < noise { continue }
     edit mix = @inverse[other]
-    for entry in scaled { mix[entry.row] -= effect * entry.factor }
+    var overlap = 0.0
+    for entry in scaled {
+      overlap += mix[entry.row] * entry.factor
+      mix[entry.row] -= effect * entry.factor
+    }
+
+    @norms[other] += effect * (effect * @norms[place] - 2.0 * overlap)
   }
 }

@@ -15,6 +15,10 @@ test "each answer comes with its evidence, as the bounds change" (seed: u32) {
     bounds = systems.some_bounds(edit rng, column_count, rows.size)
     outcome = simplex.solve(bounds)
     expect outcome is not :gave_up
+    for place, mix in simplex.inverse {
+      expect (simplex.norms[place] / mix.sum(weight => weight * weight) - 1.0).abs() < 1e-3
+    }
+
     if outcome is :out_of_bounds(weights) {
       var factors = List.filled(column_count, 0.0), shortfall = 0.0
       for row, terms in rows {

@@ -31,3 +31,19 @@ for clubs in 18 19 20 21; do
   troupe "$clubs" 6 6 '3 passes' '7 passes'
   expect_answer 2 1 "line 32 can't be met"
 done
+
+# Longer patterns and larger troupes, with time to spare.
+troupe 20 6 20 '10 passes' '10 passes'
+expect_answer 20 0 'Completion 3'
+troupe 40 12 6 '3 passes' '3 passes'
+expect_answer 20 0 'Completion 3'
+troupe 7 2 150 '75 passes' '75 passes'
+expect_answer 20 0 'Completion 3'
+troupe 7 2 150 '75 passes' '74 passes'
+expect_answer 20 1 "line 12 can't be met"
+troupe 18 6 100 '1.. selfs' '1.. passes'
+expect_answer 20 0 'Completion 3'
+
+# This is too long to plan at all.
+troupe 3 1 5000 '' '1 self of 4'
+expect_answer 20 0 'Completion 3'
