@@ -59,6 +59,7 @@ Of the lines below a juggler, only `throws` is required.
 | `passes 3..4.5` | The range for throws to others. |
 | `catches ..4` | The range for passes to them. |
 | `partners Ben Cy` | Who they may pass to, if not everyone. With no names, they don't pass. |
+| `want 2..3 passes` | How often they throw or catch something. See [below](#how-much-passing). |
 
 `max`, `selfs` and `passes` limit what a juggler throws. Only `catches` limits what's passed to them,
 so `max 3` alone doesn't stop a juggler being sent a 5.
@@ -77,6 +78,68 @@ An empty hand isn't a throw, so you can fix a `0` whatever that juggler's limits
 passed, and it allows nothing more in the blanks. A blank may be an empty hand only if the juggler's
 `selfs` starts at 0. So `selfs 0` allows empty hands. For passes only, write each blank as `?p`.
 
+## How much passing
+
+Limits say what a juggler can throw. `want` and `together` say how often, and with whom. This is the
+start of examples/four-together.txt:
+
+    clubs 12
+    together
+
+    juggler Ann
+      selfs 2..4
+      passes 3..4
+      throws ? ? ? ?
+      want 2 passes
+      want 1 pass of 4 to Cy
+
+With Ben, Cy and Di added, its first completion is:
+
+    Ann  3  3  4>Cy   3>Ben
+    Ben  3  3  3      3>Ann
+    Cy   3  3  3      3>Di
+    Di   3  3  3>Ann  2
+
+A juggler may have any number of `want` lines:
+
+    want HOW_MANY KIND [of DURATIONS] [to NAME | from NAME]
+
+| Part | Meaning |
+|-|-|
+| `HOW_MANY` | A range of whole numbers up to 1,000,000, such as `3`, `2..3`, `1..` or `..1`. |
+| `KIND` | `selfs`, `passes`, `throws` (both of those) or `catches` (passes to them). The singular will do. |
+| `of 4.5..` | Only those whose duration is in this range. |
+| `to Ben` | Only the passes to that other juggler. |
+| `from Cy` | Only the catches from that other juggler. |
+
+It counts one round, as on the `throws` line. Fixed throws count, and an empty hand never does.
+
+`together` goes once, anywhere on the sheet. The passes then have to link all the jugglers into one
+group, directly or through others.
+
+You get the completions that the sheet has without these lines, in the same order, less those that
+fail one. If they leave none, the message names the first line from the top that can't be met along
+with those above it, so that's the one to relax. If the sheet has none even without them, you're
+told why, as usual.
+
+### What's still slow
+
+Six jugglers with six blanks each, `selfs 2..4`, `passes 3..4`, `want 3 passes` and `together` are
+answered in under a tenth of a second, and so is a refusal. Of 16,000 drawn sheets for up to six
+jugglers, all but three took under a second. With `want` or `together`, these take longer:
+
+- Long patterns and large troupes. Six jugglers take under a second with 30 blanks each, 4 seconds
+  with 50, and over a minute with 100. Twenty take 2 seconds with 10 blanks each, and minutes or
+  longer with 100, however little is wanted. That takes up to about 250 MB.
+- Over about 2,400 throws, or fewer if there are hundreds of jugglers or thousands of `want` lines.
+  The completions are then only sifted, one by one, so unless an early one fits, it may never
+  finish.
+- A rare sheet whose exact counts can only just be met, or just not, for a reason such as odd and
+  even. Six jugglers with 19 clubs, seven blanks each, `want 3 throws of 4` and
+  `want 0 catches of 4` take 3 seconds. Others may take much longer.
+- A thousand clubs or more with no `max`, which can take minutes or longer.
+- `--all`, if there are very many completions. It lists about 20,000 a second for four jugglers.
+
 ## What's proved, and what's tested
 
 The proofs start from the act once its sheet has been read, and stop before the text is laid out.
@@ -91,13 +154,16 @@ It's proved that in every completion that's printed:
 - Every throw is within its thrower's limits, and every pass is within its catcher's `catches`.
   A 0 that the coach fixed isn't a throw.
 - Every blank is within those limits, and is only an empty hand if its juggler's `selfs` starts at 0.
+- Every `want` line is met, and so is `together`, which leaves nobody in a troupe without a pass.
+  The other points here hold whatever is wanted.
 - Each starting club is with the right juggler, for the right beat. From the first beat on, whoever
   throws has exactly one club for it, held from the start or caught, and an empty hand has none.
 
 It's also proved that:
 
-- The search misses no completion, and returns none twice. So "no completion" is only said when
-  there is none, and "those are all" gives the true number.
+- The search misses no completion that meets the `want` and `together` lines, and returns none
+  twice. So "no completion" is only said when there is none, and "those are all" gives the true
+  number.
 - No limit rules out an empty hand that the coach fixed.
 - A juggler's hands take turns, starting with the one that the act names.
 
@@ -108,21 +174,22 @@ These are only tested:
   a brute-force model.
 - The cards: the hands that they name, who each club comes from, and the clubs' numbers. They're
   compared with the sheet and the printed pattern, and simulated performers act them out.
-- The reason that's given when there is no completion, the order of the completions, the line that
-  says there are more, and the exit codes.
+- The reason that's given when there is no completion, including the line that it names, the order
+  of the completions, the line that says there are more, and the exit codes.
 - That the command finishes, and doesn't crash. The proofs say nothing about a run that doesn't.
   Overflows and indexes that the compiler can't rule out are checked as it runs. The search is tried
   on generated acts of 12 to 60 slots that are known to have a completion.
-- Speed. Twenty jugglers with `max 5` and 100 blanks each take under a second. Time grows with at
-  least the square of the number of slots, and so does memory if there are no limits: 1,000 such
-  blanks take 4 seconds and 200 MB. The search backtracks, and remembers its dead ends in up to
-  250 MB more. Narrow limits can still make it slow: a rare act of ten jugglers takes seconds, and
-  one of over twenty can take minutes or longer.
+- Speed. Without `want` or `together`, twenty jugglers with `max 5` and 100 blanks each take under a
+  second. Time grows with at least the square of the number of slots, and so does memory if there
+  are no limits: 1,000 such blanks take 4 seconds and 200 MB. The search backtracks, and remembers
+  its dead ends in up to 250 MB more. Narrow limits can still make it slow: a rare act of ten
+  jugglers takes seconds, and one of over twenty can take minutes or longer.
 
-One shortcut isn't proved in itself: finding that the possible numbers of clubs go up in steps. A
-proved check confirms it each time before a branch is dropped, so a slip there can't lose a
-completion.
+Two shortcuts aren't proved in themselves: finding that the possible numbers of clubs go up in
+steps, and the floating-point simplex method that finds when what's wanted is out of reach. A proved
+check confirms each before a branch is dropped, so a slip there can't lose a completion.
 
 The rules are stated in src/rules.stet. src/routes.stet solves the landing congruences,
-src/search.stet picks the throws, and src/lookahead.stet steers it away from dead ends. The lemmas
-are in src/theorems.stet and src/proofs/.
+src/search.stet picks the throws, and src/lookahead.stet steers it away from dead ends.
+src/planner.stet does that for `want` and `together`, by giving the bounds in src/tallies.stet to
+src/solver.stet. The lemmas are in src/theorems.stet and src/proofs/.
