@@ -135,8 +135,8 @@ jugglers, all but three took under a second. With `want` or `together`, these ta
   The completions are then only sifted, one by one, so unless an early one fits, it may never
   finish.
 - A rare sheet whose exact counts can only just be met, or just not, for a reason such as odd and
-  even. Six jugglers with 19 clubs, seven blanks each, `want 3 throws of 4` and
-  `want 0 catches of 4` take 3 seconds. Others may take much longer.
+  even. Six jugglers with 19 clubs, seven blanks each, `want 3 throws of 4`,
+  `want 0 catches of 4` and `together` take 3 seconds. Others may take much longer.
 - A thousand clubs or more with no `max`, which can take minutes or longer.
 - `--all`, if there are very many completions. It lists about 20,000 a second for four jugglers.
 

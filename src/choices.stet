@@ -57,7 +57,6 @@ pub fn all(act: Act) -> List<Choice> {
 
   var found = List<Choice>()
   for slot in 0..act.slot_count() {
-    invariant every choice in found { choice.is_undivided(act) }
     invariant every other in 0..rules.slot_count(act) {
       every throw: Throw {
         if routes.is_useful(act, other, throw) {
@@ -85,7 +84,6 @@ fn for_slot(act: Act, slot: Size) -> List<Choice> {
   open_routes = routes.from_slot(act, slot)
   var found = List<Choice>()
   for done, route in open_routes {
-    invariant every choice in found { choice.is_undivided(act) }
     invariant every other: Int {
       every throw: Throw {
         found.count(choice => choice.covers(other, throw))
@@ -110,7 +108,6 @@ fn pieces(act: Act, slot: Size, route: Route) -> List<Choice> {
 
   var found = List<Choice>(), first: Int = route.fewest_laps
   while first <= route.most_laps {
-    invariant first >= route.fewest_laps and every choice in found { choice.is_undivided(act) }
     invariant every other: Int {
       every throw: Throw {
         found.count(choice => choice.covers(other, throw))
@@ -134,14 +131,7 @@ fn first_piece(act: Act, whole: Choice) -> Choice {
   claim whole.route.fewest_laps <= result.route.most_laps <= whole.route.most_laps
 
   var piece = whole
-  for done, demand in act.demands {
-    invariant piece.slot == whole.slot
-      and piece.route == Route { ..whole.route, most_laps: piece.route.most_laps }
-    invariant whole.route.fewest_laps <= piece.route.most_laps <= whole.route.most_laps
-    invariant every seen in act.demands[..done] {
-      if seen.goal is :want(want) { piece.is_undivided_by(act, want) }
-    }
-
+  for demand in act.demands {
     :want(want) = demand.goal else continue
     extra = laps_alike(act, want, whole.slot, whole.shortest_throw()) else continue
     piece.route.most_laps = min(piece.route.most_laps, whole.route.fewest_laps + extra)

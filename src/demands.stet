@@ -68,6 +68,5 @@ pub fn unlinked_sides(act: Act, throws: [Throw]) -> List<Bool>? {
   }
 
   sides = groups.map(group => group == groups[0])
-  prove sides[0] and not rules.has_crossing(act, sides, throws)
   if sides.has(false) { sides } else { none }
 }

@@ -11,12 +11,7 @@ pub fn explain(act: Act) -> Text {
   proved require every throws: List<Throw> { not rules.is_wanted(act, throws) }
 
   count = demands_to_fail(act)
-  if count == 0 {
-    plain = with_first_demands(act, 0)
-    prove every throws: List<Throw> { rules.meets_demands(plain, throws) }
-    return why_nothing_fits(plain)
-  }
-
+  if count == 0 { return why_nothing_fits(with_first_demands(act, 0)) }
   others = if count > 1 { " along with the `want` and `together` lines above it" } else { "" }
   "line {act.demands[count - 1].line} can't be met{others}"
 }

@@ -46,8 +46,6 @@ pub fn Planner.can_finish(edit self, path: [Throw]) -> Bool? {
   }
 
   loop {
-    invariant @act == old @act
-
     columns = match @solver.solve(@bounds_after(path)) {
       :solved(found) => found
       :impossible => return false

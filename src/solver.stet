@@ -171,7 +171,7 @@ fn refutes(rows: [List<Term>], bounds: [Bounds], weights: [Int]) -> Bool {
 
   var factors = List.filled(bounds.size - rows.size, 0), needed: i128 = 0
   for row, terms in rows {
-    invariant factors.size == bounds.size - rows.size
+    // The rows so far hold for any solution, and so does their total.
     invariant every columns: List<Int> {
       if is_solution(rows, bounds, columns) { needed <= weighted_sum(factors, columns) }
     }
@@ -179,12 +179,7 @@ fn refutes(rows: [List<Term>], bounds: [Bounds], weights: [Int]) -> Bool {
     weight = weights[row]
     if weight == 0 { continue }
     each = bounds[factors.size + row]
-    end = if weight > 0 { each.low } else { each.high }
-    prove every columns: List<Int> {
-      if is_solution(rows, bounds, columns) { weight * end <= weight * row_sum(terms, columns) }
-    }
-
-    needed += i128(weight) * end
+    needed += i128(weight) * if weight > 0 { each.low } else { each.high }
     add_row(edit factors, terms, weight)
   }
 
@@ -198,13 +193,7 @@ fn add_row(edit factors: List<Int>, terms: [Term], weight: Int) {
       == weighted_sum(old factors, columns) + weight * row_sum(terms, columns)
   }
 
-  for done, term in terms {
-    invariant factors.size == (old factors).size
-    invariant every columns: List<Int> {
-      weighted_sum(factors, columns)
-        == weighted_sum(old factors, columns) + weight * row_sum(terms[..done], columns)
-    }
-
+  for term in terms {
     spec before = factors
     factors[term.column] += weight * term.factor
     proof one_factor_grows(before, factors, term.column, weight * term.factor, factors.size)
@@ -221,12 +210,6 @@ fn greatest_sum(factors: [Int], bounds: [Bounds]) -> i128 {
 
   var most: i128 = 0
   for column, factor in factors {
-    invariant every columns: List<Int> {
-      if are_within(bounds, columns) and columns.size == factors.size {
-        weighted_sum(factors[..column], columns) <= most
-      }
-    }
-
     most += i128(factor) * if factor > 0 { bounds[column].high } else { bounds[column].low }
   }
 

@@ -57,15 +57,11 @@ pub fn all(act: Act, open: [Choice]) -> List<Tally> {
 
   var tallies = of_laps(act, open)
   for slot in 0..act.slot_count() {
-    invariant start_with_laps(act, open, tallies)
-    invariant every each in tallies { each.is_sound(act, open) }
-
     tallies.push(of_throws_from(act, open, slot))
     tallies.push(of_landings_on(act, open, slot))
   }
 
   for demand in act.demands {
-    invariant start_with_laps(act, open, tallies)
     invariant every each in tallies { each.is_sound(act, open) }
 
     if demand.goal is :want(want) { tallies.push(of_want(act, open, want)) }

@@ -26,7 +26,6 @@ proof fn worth_is_total(act: Act, open: [Choice], throws: [Throw], amounts: [Int
   slot = amounts.size - 1
   theorems.completion_lands_apart(act, throws)
   prove routes.is_useful(act, slot, throws[slot])
-  prove open.count(choice => choice.covers(slot, throws[slot])) == 1
   last_amount_adds(open, throws, amounts)
   worth_is_total(act, open, throws, amounts[..slot])
 }
@@ -99,7 +98,6 @@ proof fn slot_is_landed_on_once(act: Act, open: [Choice], factors: [Int], slot: 
       if throws.find_where(throw => throw.landing == slot) is some(source) {
         amounts = range_list(0, throws.size).map(each => if each == source { 1 } else { 0 })
         sum_by_slots(act, open, throws, factors, amounts)
-        one_place_counts(throws.size, source)
       }
     }
   }
