@@ -1,7 +1,10 @@
 # Notes
 
 ## Open questions
-None.
+- With `--distinct`, may a pattern be shown from a start that moves what the coach wrote? The ticket
+  says to show the highest "where there's a choice of starts", and rule 3 says that a fixed throw is
+  never changed. So for now the choice is only among starts that are completions of the sheet, and
+  `throws 1 ? ?` shows `1 5 3`, not `5 3 1`.
 
 ## Rules that must always hold
 1. Every throwing slot receives exactly one club, and an empty hand receives none.
@@ -10,13 +13,17 @@ None.
 4. Nobody is given a throw beyond the limits entered for them.
 5. Performers who take their starting clubs and follow their instructions always have a club to
    throw, and never have one left over.
-6. No completion that meets every `want` and `together` line is missed or listed twice, so "no
-   completion" means that there is none.
+6. Without `--distinct`, no completion that meets every `want` and `together` line is missed or
+   listed twice. With it or without, "no completion" means that there is none.
 7. A fixed empty hand is never ruled out by a limit, and never lets a blank go beyond one.
 8. A sheet means the same whichever line breaks it uses.
 9. Every completion that's printed meets every `want` and `together` line.
 10. Those lines only take completions away. They never loosen rules 1 to 5, let a blank be an empty
     hand, or change the order of the completions that are left.
+11. With `--distinct --all`, each pattern appears exactly once. Two completions are the same pattern
+    if one becomes the other when everyone starts the same whole number of beats later.
+12. The start that `--distinct` shows is itself a completion, so rules 1 to 5, 7 and 9 hold for it.
+13. Without `--distinct`, no sheet's answer is affected by that option's rules.
 
 ## Other rules
 - An empty hand isn't a throw, so no limit applies to a 0 that the coach fixed (`0`, `0s`, or `0>`
@@ -44,7 +51,8 @@ None.
 - Blanks are filled beat by beat, each with the duration nearest to the average that's still needed.
   A tie goes to the shorter throw, then to a self, and then to the catcher who's first on the sheet.
   So even patterns tend to come first.
-- Rotations of a pattern are different completions.
+- Rotations of a pattern are different completions, unless `--distinct` is given.
+- `?s`, `?p`, `?>Ben` and a fixed 0 hold their places under `--distinct`, as a fixed throw does.
 - Names have to match exactly, in their case and in how an accent is encoded.
 - A line, and any comment on it, ends at LF, CR LF, a lone CR, vertical tab, form feed, U+0085, U+2028
   or U+2029. A sheet may mix them. The line numbers in messages count each as one break, CR LF too.
