@@ -165,6 +165,24 @@ pub fn in_promised_order(act: Act, patterns: List<List<Toss>>) -> List<List<Toss
   }))
 }
 
+// Returns the completions that become this one when everyone starts some whole beats later.
+pub fn starts_of(act: Act, tosses: [Toss], among: [List<Toss>]) -> List<List<Toss>> {
+  count = act.jugglers.size
+  List
+    .filled_by(act.period, beats => tosses[beats * count..] + tosses[..beats * count])
+    .filter(start => among.has(start))
+}
+
+// Reads the rows from the top down. The longer throw wins, then a pass, then the earlier catcher.
+pub fn highest_reading(act: Act, starts: List<List<Toss>>) -> List<Toss> {
+  count = act.jugglers.size
+  starts.sorted_by(tosses => List.filled_by(tosses.size, place => {
+    (row, column) = (place / act.period, place % act.period)
+    toss = tosses[column * count + row]
+    (-toss.duration, toss.catcher == row, toss.catcher)
+  }))[0]
+}
+
 // Tries every duration and catcher in every slot. A completion lists its tosses beat by beat.
 pub fn completions(act: Act) -> List<List<Toss>> {
   // With the fixed throws first, a large act that has few blanks is quick too.
