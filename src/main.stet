@@ -4,6 +4,7 @@ import system
 import ./act { Act, Throw }
 import ./obstacle
 import ./report
+import ./rotations
 import ./rules
 import ./search { Search }
 import ./sheet
@@ -24,6 +25,7 @@ data Options {
   count: Wanted = 3,  // how many completions to print
   brief: Bool,        // leave out the starting clubs and the instructions
   all: Bool,          // print every completion
+  distinct: Bool,     // list and count each pattern once, from the start that reads highest
 }
 
 type Wanted = Int where it >= 1
@@ -64,18 +66,20 @@ fn run(options: Options) {
   act = read_act(options.file)
   var search = Search.new(act), printed = 0
   spec var shown = List<List<Throw>>()
-  while search.next() is some(throws) {
+  while search.next() is some(found) {
     // What's been printed is each completion that's no longer pending, once.
     invariant shown.size == printed and shown.all_distinct(each => each)
     invariant every other: List<Throw> {
       shown.has(other) == (rules.is_wanted(act, other) and not search.is_pending(other))
     }
 
+    if options.distinct and search.is_repeat() { continue }
     if printed == options.count and not options.all {
       print("There are more completions. To see them, use --count or --all.\n")
       return
     }
 
+    throws = if options.distinct { rotations.highest(act, found) } else { found }
     printed += 1
     spec shown = shown + [throws]
     print("Completion {printed}\n{report.pattern(act, throws)}\n")

@@ -222,10 +222,18 @@ test "with `want` and `together` lines, it gives the model's completions" (seed:
   check_output(model.with_any_demands(plain, seed), spelling)
 }
 
-fn check_output(act: Act, spelling: u32) {
-  expected = model.completions(act)
+test "with `--distinct`, it gives the model's patterns" (seed: u32, spelling: u32) with scenarios {
+  plain = if seed % 2 == 0 { model.open_act(seed) } else { model.small_sheet_act(seed) }
+  act = if seed % 3 == 0 { model.with_any_demands(plain, seed) } else { plain }
+  check_output(act, spelling, is_distinct: true)
+}
+
+fn check_output(act: Act, spelling: u32, is_distinct: Bool = false) {
+  listed = model.in_promised_order(act, model.completions(act))
+  expected = if is_distinct { model.patterns(act, listed) } else { listed }
+  options = if is_distinct { "--distinct --all --brief" } else { "--all --brief" }
   with_tool(() => {
-    result = run_command("--all --brief", input: paper.sheet(act, spelling))
+    result = run_command(options, input: paper.sheet(act, spelling))
     if expected.is_empty() {
       expect result.exit_code == 1 and result.stdout == ""
       expect result.stderr.starts_with("passing: no completion: ")
@@ -239,7 +247,7 @@ fn check_output(act: Act, spelling: u32) {
       printed.push(paper.read_pattern(act, rows))
     }
 
-    expect result.exit_code == 0 and printed == model.in_promised_order(act, expected)
+    expect result.exit_code == 0 and printed == expected
     expect blocks.last() == match expected.size {
       1 => "That is the only completion.\n"
       else => "Those are all {expected.size} completions.\n"
@@ -252,10 +260,21 @@ test "the printed cards agree with the sheet and the pattern, and can be perform
   spelling: u32,
 ) with scenarios {
   act = model.small_sheet_act(seed)
+  check_cards(act, spelling, "--count 5", min(model.completions(act).size, 5))
+}
+
+test "with `--distinct`, the cards are for the start that's shown" (seed: u32, spelling: u32)
+    with scenarios {
+  act = if seed % 2 == 0 { model.open_act(seed) } else { model.small_sheet_act(seed) }
+  patterns = model.patterns(act, model.completions(act))
+  check_cards(act, spelling, "--distinct --count 5", min(patterns.size, 5))
+}
+
+fn check_cards(act: Act, spelling: u32, options: Str, count: Int) {
   with_tool(() => {
-    output = run_command("--count 5", input: paper.sheet(act, spelling)).stdout
+    output = run_command(options, input: paper.sheet(act, spelling)).stdout
     completions = output.split_text("Completion ")[1..]
-    expect completions.size == min(model.completions(act).size, 5)
+    expect completions.size == count
     for completion in completions {
       // These are the number and the pattern, a card for each juggler, and any closing line.
       blocks = completion.split_text("\n\n")
@@ -664,5 +683,43 @@ test "six jugglers who each want three passes get their first completion" with s
 
   with_tool(() => {
     expect run_command("--brief --count 1", input: text) == CommandResult { stdout: expected }
+  })
+}
+
+test "`--distinct` counts patterns, and doesn't say there are more if only repeats are left"
+    with scenarios {
+  first_two = "Completion 1\n  Ann  3  3\n\nCompletion 2\n  Ann  4  2\n\n"
+  with_tool(() => {
+    expect run_command("solo --distinct --brief -n 2").stdout
+      == "{first_two}There are more completions. To see them, use --count or --all.\n"
+    expect run_command("solo --distinct --brief").stdout
+      == "{first_two}Completion 3\n  Ann  5  1\n\nThose are all 3 completions.\n"
+    expect run_command("--help").stdout.contains("--distinct")
+  })
+}
+
+test "`--distinct` never moves a fixed throw" with scenarios {
+  with_tool(() => {
+    expect run_command(
+      "--distinct --brief",
+      input: "clubs 3\njuggler Ann\nmax 5\nthrows 1 ? ?",
+    ).stdout
+      == "Completion 1\n  Ann  1  4  4\n\nCompletion 2\n  Ann  1  5  3\n\n"
+        + "Those are all 2 completions.\n"
+  })
+}
+
+test "`--distinct` changes no refusal" with scenarios {
+  with_tool(() => {
+    for (text, exit_code) in [
+      ("clubs 3;juggler Ann;throws 4", 1),
+      ("clubs 6;juggler Ann;max 4;throws ? ?;want 3 passes;juggler Ben;max 4;throws ? ?", 1),
+      ("clubs 3;clubs 4", 2),
+    ] {
+      result = run_command("--distinct", input: text.replace(";", "\n"))
+      expect result.exit_code == exit_code and result.stdout == ""
+      expect result == run_command("", input: text.replace(";", "\n"))
+      if text.contains("want") { expect result.stderr.contains("line 5") }
+    }
   })
 }

@@ -165,6 +165,19 @@ pub fn in_promised_order(act: Act, patterns: List<List<Toss>>) -> List<List<Toss
   }))
 }
 
+// Crosses out the repeats from an act's completions, and writes the rest as a juggler would.
+pub fn patterns(act: Act, listed: [List<Toss>]) -> List<List<Toss>> {
+  var found = List<List<Toss>>(), crossed_out = Set<List<Toss>>()
+  for tosses in listed {
+    if crossed_out.has(tosses) { continue }
+    starts = starts_of(act, tosses, listed)
+    crossed_out.extend(starts)
+    found.push(highest_reading(act, starts))
+  }
+
+  found
+}
+
 // Returns the completions that become this one when everyone starts some whole beats later.
 pub fn starts_of(act: Act, tosses: [Toss], among: [List<Toss>]) -> List<List<Toss>> {
   count = act.jugglers.size

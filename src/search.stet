@@ -8,6 +8,7 @@ import ./act { Act, Throw }
 import ./demands
 import ./lookahead { Lookahead }
 import ./planner { Planner }
+import ./rotations
 import ./routes { Route }
 import ./rules
 import ./start
@@ -186,6 +187,44 @@ pub fn Search.next(edit self) -> List<Throw>? {
   none
 }
 
+// Says whether the completion that `next` just returned is an earlier one again, started on another
+// beat. The order of the search tells which came first, so none has to be remembered.
+pub fn Search.is_repeat(self) -> Bool {
+  aims = @aims()
+  for beats in 1..@act.period {
+    other = rotations.started_later(@act, @throws, beats) else continue
+    if is_listed_before(@act, other, @throws, aims) { return true }
+  }
+
+  false
+}
+
+// Returns the aim that each of the throws so far was chosen by.
+fn Search.aims(self) -> List<Int> {
+  var aims = List.filled(@throws.size, 0), blank_ticks = @blank_ticks, blanks_left = @blanks_left
+  for slot, throw in reverse @throws {
+    if @act.wish(slot).duration is none {
+      blank_ticks += @act.duration(slot, throw)
+      blanks_left += 1
+    }
+
+    aims[slot] = aim_for(blank_ticks, blanks_left)
+  }
+
+  aims
+}
+
+// The aims are those of `throws`, which `other` shares up to the first slot where they differ.
+fn is_listed_before(act: Act, other: [Throw], throws: [Throw], aims: [Int]) -> Bool {
+  for slot, throw in throws {
+    if other[slot] != throw {
+      return rank(act, slot, other[slot], aims[slot]) < rank(act, slot, throw, aims[slot])
+    }
+  }
+
+  false
+}
+
 fn Search.position(self) -> Position {
   Position { slot: @throws.size, is_taken: @is_taken, laps_left: @laps_left }
 }
@@ -298,6 +337,12 @@ fn rank(act: Act, slot: Size, throw: Throw, aim: Int) -> Rank {
   ((2 * duration - aim).abs(), duration, is_pass, throw.landing)
 }
 
+// Rounded up to a half tick, the average ranks whole ticks just as it would if it were exact, since
+// a tie goes to the shorter throw.
+fn aim_for(blank_ticks: Int, blanks_left: Int) -> Int {
+  if blanks_left > 0 { (2 * blank_ticks).ceil_div(blanks_left) } else { 0 }
+}
+
 // Returns the next slot's best throw of those that rank after the rejected one. Aiming at the
 // average of what's left keeps the first completions even, with no towering throw at the end.
 fn Search.choice_after(self, rejected: Throw?) -> Throw? {
@@ -313,10 +358,7 @@ fn Search.choice_after(self, rejected: Throw?) -> Throw? {
   }
 
   slot = @throws.size
-
-  // Rounded up to a half tick, the average ranks whole ticks just as it would if it were exact,
-  // since a tie goes to the shorter throw.
-  aim = if @blanks_left > 0 { (2 * @blank_ticks).ceil_div(@blanks_left) } else { 0 }
+  aim = aim_for(@blank_ticks, @blanks_left)
   prove aim == aim_after(@act, @throws)
   floor = rejected.map(throw => rank(@act, slot, throw, aim))
   distance = if floor is some(passed) { passed.0 } else { 0 }
