@@ -1,3 +1,5 @@
+part proofs/main
+
 import cli
 import io
 import system
@@ -49,9 +51,28 @@ fn print(text: Str) {
 }
 
 // Only proofs see `shown`, which is the completions that have been printed.
-fn print_total(act: ProofOnly<Act>, shown: ProofOnly<List<List<Throw>>>, count: Int) {
-  proved require shown.size == count and shown.all_distinct(throws => throws)
-  proved require every throws: List<Throw> { shown.has(throws) == rules.is_wanted(act, throws) }
+fn print_total(
+  act: ProofOnly<Act>,
+  is_distinct: ProofOnly<Bool>,
+  shown: ProofOnly<List<List<Throw>>>,
+  count: Int,
+) {
+  proved require shown.size == count and every throws in shown { rules.is_wanted(act, throws) }
+  proved require if not is_distinct {
+    shown.all_distinct(throws => throws)
+      and every throws: List<Throw> { shown.has(throws) == rules.is_wanted(act, throws) }
+  }
+
+  // Each pattern has been shown exactly once, from its highest start.
+  proved require if is_distinct {
+    every throws in shown { rules.is_highest_start(act, throws) }
+  }
+
+  proved require if is_distinct {
+    every throws: List<Throw> {
+      if rules.is_wanted(act, throws) { rules.times_shown(act, shown, throws) == 1 }
+    }
+  }
 
   print(
     if count == 1 {
@@ -66,14 +87,31 @@ fn run(options: Options) {
   act = read_act(options.file)
   var search = Search.new(act), printed = 0
   spec var shown = List<List<Throw>>()
-  while search.next() is some(found) {
-    // What's been printed is each completion that's no longer pending, once.
-    invariant shown.size == printed and shown.all_distinct(each => each)
-    invariant every other: List<Throw> {
-      shown.has(other) == (rules.is_wanted(act, other) and not search.is_pending(other))
+  loop {
+    invariant shown.size == printed and every each in shown { rules.is_wanted(act, each) }
+
+    // What's been printed is each completion that's no longer pending, once, or each one's pattern.
+    invariant if not options.distinct {
+      shown.all_distinct(each => each) and every other: List<Throw> {
+        shown.has(other) == (rules.is_wanted(act, other) and not search.is_pending(other))
+      }
     }
 
-    if options.distinct and search.is_repeat() { continue }
+    invariant if options.distinct {
+      every each in shown { rules.is_highest_start(act, each) }
+    }
+
+    invariant if options.distinct { shows_each_pattern_so_far(search, shown) }
+
+    spec before = search
+    found = search.next() else {
+      proof if options.distinct { every_pattern_is_shown(before, shown) }
+      break
+    }
+
+    spec listed = found
+    proof if options.distinct { each_pattern_counts_once(before, search, listed, shown) }
+    if options.distinct and search.is_repeat(found) { continue }
     if printed == options.count and not options.all {
       print("There are more completions. To see them, use --count or --all.\n")
       return
@@ -87,7 +125,7 @@ fn run(options: Options) {
   }
 
   if printed == 0 { fail Failure.no_completion(obstacle.explain(act)) }
-  print_total(proof_only(act), proof_only(shown), printed)
+  print_total(proof_only(act), proof_only(options.distinct), proof_only(shown), printed)
 }
 
 fn complain(exit_code: u8, message: Str) -> u8 {

@@ -156,6 +156,65 @@ pub spec fn is_wanted(act: Act, throws: [Throw]) -> Bool {
   is_completion(act, throws) and meets_demands(act, throws)
 }
 
+// The same juggler's slot, some beats later in the repeating pattern.
+pub spec fn later_slot(act: Act, slot: Int, beats: Int) -> Int {
+  (slot + beats * act.jugglers.size).floor_mod(slot_count(act))
+}
+
+// The throws, each from its own slot, have the same duration and the same catcher.
+pub spec fn are_alike(act: Act, slot: Int, throw: Throw, other_slot: Int, other: Throw) -> Bool {
+  duration(act, slot, throw) == duration(act, other_slot, other)
+    and owner(act, throw.landing) == owner(act, other.landing)
+}
+
+// The first pattern becomes the second when everyone starts this many beats later.
+pub spec fn is_rotation(act: Act, first: [Throw], beats: Int, second: [Throw]) -> Bool {
+  first.size == slot_count(act) and second.size == first.size and every slot in 0..second.size {
+    later = later_slot(act, slot, beats)
+    are_alike(act, slot, second[slot], later, first[later])
+  }
+}
+
+pub spec fn is_same_pattern(act: Act, first: [Throw], second: [Throw]) -> Bool {
+  any beats in 0..act.period { is_rotation(act, first, beats, second) }
+}
+
+pub spec fn times_shown(act: Act, shown: [List<Throw>], throws: [Throw]) -> Int {
+  shown.count(each => is_same_pattern(act, throws, each))
+}
+
+// The longer throw wins. Then a pass beats a self, and an earlier catcher beats a later one.
+pub spec fn wins(act: Act, slot: Int, a: Throw, b: Throw) -> Bool {
+  (thrower, catcher, other) = (owner(act, slot), owner(act, a.landing), owner(act, b.landing))
+  duration(act, slot, a) > duration(act, slot, b)
+    or (duration(act, slot, a) == duration(act, slot, b)
+      and catcher != thrower
+      and (other == thrower or catcher < other))
+}
+
+// Rows are read left to right, from the top one down.
+pub spec fn is_read_before(act: Act, slot: Int, other: Int) -> Bool {
+  owner(act, slot) < owner(act, other)
+    or (owner(act, slot) == owner(act, other) and beat(act, slot) < beat(act, other))
+}
+
+pub spec fn reads_higher(act: Act, a: [Throw], b: [Throw]) -> Bool {
+  a.size == b.size and any slot in 0..a.size {
+    wins(act, slot, a[slot], b[slot]) and every earlier in 0..a.size {
+      if is_read_before(act, earlier, slot) { a[earlier] == b[earlier] }
+    }
+  }
+}
+
+// No other start that the sheet allows reads higher.
+pub spec fn is_highest_start(act: Act, throws: [Throw]) -> Bool {
+  every other: List<Throw> {
+    if is_wanted(act, other) and is_same_pattern(act, throws, other) {
+      not reads_higher(act, other, throws)
+    }
+  }
+}
+
 // Nothing is thrown before round 0, so a club can only be caught if it was thrown then or later.
 pub spec fn is_caught(act: Act, from: Int, throw: Throw, to: Int, round: Int) -> Bool {
   delivers(act, from, throw, to)

@@ -62,6 +62,20 @@ pub spec fn Search.is_pending(self, throws: [Throw]) -> Bool {
     and (@throws.is_empty() or comes_after(@act, @throws, throws))
 }
 
+pub spec fn Search.has_just_returned(self, throws: [Throw]) -> Bool {
+  throws == @throws and not @is_finished
+}
+
+pub spec fn Search.returned_earlier(self, throws: [Throw]) -> Bool {
+  rules.is_wanted(@act, throws) and not @is_pending(throws) and not @has_just_returned(throws)
+}
+
+pub spec fn Search.is_at_repeat(self, throws: [Throw]) -> Bool {
+  any other: List<Throw> {
+    @returned_earlier(other) and rules.is_same_pattern(@act, throws, other)
+  }
+}
+
 pub fn Search.new(act: Act) -> Search {
   claim result.act == act
   claim every throws: List<Throw> { result.is_pending(throws) == rules.is_wanted(act, throws) }
@@ -118,6 +132,7 @@ pub fn Search.next(edit self) -> List<Throw>? {
     }
   }
 
+  claim if result is some(throws) { @has_just_returned(throws) }
   claim if result is some(throws) { rules.is_completion(@act, throws) }
   claim if result is some(throws) { rules.meets_demands(@act, throws) }
   claim if result is some(throws) { rules.feeds_every_slot(@act, throws) }
@@ -189,11 +204,24 @@ pub fn Search.next(edit self) -> List<Throw>? {
 
 // Says whether the completion that `next` just returned is an earlier one again, started on another
 // beat. The order of the search tells which came first, so none has to be remembered.
-pub fn Search.is_repeat(self) -> Bool {
+pub fn Search.is_repeat(self, throws: [Throw]) -> Bool {
+  proved require @has_just_returned(throws) and rules.is_wanted(@act, throws)
+  claim result == @is_at_repeat(throws)
+
+  proof rotations.unmoved(@act, throws)
   aims = @aims()
   for beats in 1..@act.period {
-    other = rotations.started_later(@act, @throws, beats) else continue
-    if is_listed_before(@act, other, @throws, aims) { return true }
+    invariant every tried in 0..beats {
+      every other: List<Throw> {
+        not (@returned_earlier(other) and rules.is_rotation(@act, throws, tried, other))
+      }
+    }
+
+    other = rotations.started_later(@act, throws, beats) else continue
+    if is_listed_before(@act, other, throws, aims) {
+      prove @returned_earlier(other) and rules.is_same_pattern(@act, throws, other)
+      return true
+    }
   }
 
   false
@@ -201,14 +229,26 @@ pub fn Search.is_repeat(self) -> Bool {
 
 // Returns the aim that each of the throws so far was chosen by.
 fn Search.aims(self) -> List<Int> {
+  claim are_aims(@act, @throws, result)
+
   var aims = List.filled(@throws.size, 0), blank_ticks = @blank_ticks, blanks_left = @blanks_left
   for slot, throw in reverse @throws {
+    invariant blank_ticks == ticks_to_fill(@act, @throws[..slot])
+    invariant blanks_left == blanks_after(@act, @throws[..slot])
+    invariant aims.size == @throws.size
+      and every done in slot..aims.size { aims[done] == aim_after(@act, @throws[..done]) }
+
     if @act.wish(slot).duration is none {
       blank_ticks += @act.duration(slot, throw)
       blanks_left += 1
     }
 
+    spec path = @throws[..slot]
+    prove @throws[..slot + 1] == path + [throw]
+    prove blank_ticks == ticks_to_fill(@act, path)
+    prove blanks_left == blanks_after(@act, path)
     aims[slot] = aim_for(blank_ticks, blanks_left)
+    prove aims[slot] == aim_after(@act, path) by { unfold aim_after(@act, path) 1 }
   }
 
   aims
@@ -216,8 +256,15 @@ fn Search.aims(self) -> List<Int> {
 
 // The aims are those of `throws`, which `other` shares up to the first slot where they differ.
 fn is_listed_before(act: Act, other: [Throw], throws: [Throw], aims: [Int]) -> Bool {
+  proved require other.size == throws.size and are_aims(act, throws, aims)
+  claim result == (other != throws and not comes_after(act, throws, other))
+
   for slot, throw in throws {
+    invariant other[..slot] == throws[..slot]
+
     if other[slot] != throw {
+      proof first_difference_decides(act, throws, other, slot)
+      proof ranks_never_tie(act, throws[..slot], throw, other[slot])
       return rank(act, slot, other[slot], aims[slot]) < rank(act, slot, throw, aims[slot])
     }
   }

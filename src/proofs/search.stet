@@ -206,6 +206,22 @@ proof fn full_path_is_listed_once(act: Act, path: [Throw]) {
   claim not comes_after(act, path, path)
 }
 
+spec fn are_aims(act: Act, path: [Throw], aims: [Int]) -> Bool {
+  aims.size == path.size and every slot, aim in aims { aim == aim_after(act, path[..slot]) }
+}
+
+proof fn first_difference_decides(act: Act, path: [Throw], throws: [Throw], slot: Int) {
+  require 0 <= slot < path.size <= throws.size
+  require path[..slot] == throws[..slot], path[slot] != throws[slot]
+  claim comes_after(act, path, throws) == precedes(act, path[..slot], path[slot], throws[slot])
+
+  if slot < path.size - 1 {
+    first_difference_decides(act, path[..path.size - 1], throws, slot)
+  } else {
+    prefix_is_not_passed(act, path[..slot])
+  }
+}
+
 proof fn lookahead_admits_completions(state: Search) {
   claim every throws: List<Throw> {
     if rules.is_completion(state.act, throws) and state.throws.is_prefix_of(throws) {
