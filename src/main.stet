@@ -90,13 +90,14 @@ fn run(options: Options) {
   loop {
     invariant shown.size == printed and every each in shown { rules.is_wanted(act, each) }
 
-    // What's been printed is each completion that's no longer pending, once, or each one's pattern.
+    // What's been printed is each completion that's no longer pending, once.
     invariant if not options.distinct {
       shown.all_distinct(each => each) and every other: List<Throw> {
         shown.has(other) == (rules.is_wanted(act, other) and not search.is_pending(other))
       }
     }
 
+    // Or it's each of their patterns, once and from its highest start.
     invariant if options.distinct {
       every each in shown { rules.is_highest_start(act, each) }
     }

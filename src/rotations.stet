@@ -125,8 +125,6 @@ fn reads_higher(act: Act, a: [Throw], b: [Throw]) -> Bool {
       }
 
       slot = act.slot(juggler, beat)
-      proof slot_is_at(act, slot, juggler, beat)
-      proof alike_is_equal(act, slot, a[slot], b[slot])
       if a[slot] != b[slot] {
         return height(act, slot, a[slot]) > height(act, slot, b[slot])
       }

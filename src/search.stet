@@ -235,8 +235,6 @@ fn Search.aims(self) -> List<Int> {
   for slot, throw in reverse @throws {
     invariant blank_ticks == ticks_to_fill(@act, @throws[..slot])
     invariant blanks_left == blanks_after(@act, @throws[..slot])
-    invariant aims.size == @throws.size
-      and every done in slot..aims.size { aims[done] == aim_after(@act, @throws[..done]) }
 
     if @act.wish(slot).duration is none {
       blank_ticks += @act.duration(slot, throw)
@@ -244,11 +242,10 @@ fn Search.aims(self) -> List<Int> {
     }
 
     spec path = @throws[..slot]
-    prove @throws[..slot + 1] == path + [throw]
     prove blank_ticks == ticks_to_fill(@act, path)
     prove blanks_left == blanks_after(@act, path)
     aims[slot] = aim_for(blank_ticks, blanks_left)
-    prove aims[slot] == aim_after(@act, path) by { unfold aim_after(@act, path) 1 }
+    prove aims[slot] == aim_after(@act, path)
   }
 
   aims
@@ -260,11 +257,8 @@ fn is_listed_before(act: Act, other: [Throw], throws: [Throw], aims: [Int]) -> B
   claim result == (other != throws and not comes_after(act, throws, other))
 
   for slot, throw in throws {
-    invariant other[..slot] == throws[..slot]
-
     if other[slot] != throw {
       proof first_difference_decides(act, throws, other, slot)
-      proof ranks_never_tie(act, throws[..slot], throw, other[slot])
       return rank(act, slot, other[slot], aims[slot]) < rank(act, slot, throw, aims[slot])
     }
   }

@@ -61,9 +61,6 @@ proof fn every_pattern_is_shown(search: Search, shown: [List<Throw>]) {
   claim every throws: List<Throw> {
     if rules.is_wanted(search.act, throws) { rules.times_shown(search.act, shown, throws) == 1 }
   } by {
-    if rules.is_wanted(search.act, throws) {
-      rotations.patterns_never_overlap(search.act, throws)
-      prove has_come_up(search, throws)
-    }
+    if rules.is_wanted(search.act, throws) { rotations.patterns_never_overlap(search.act, throws) }
   }
 }

@@ -55,9 +55,7 @@ proof fn moved_is_rotation(act: Act, throws: [Throw], beats: Int, moved: [Throw]
   claim is_rotation(act, throws, beats, moved) and fills_lap(act, moved) and rules.land_apart(moved)
 
   theorems.completion_lands_apart(act, throws)
-  prove 0 <= beats * act.jugglers.size < throws.size
   prove fills_lap(act, throws)
-  prove fills_lap(act, moved)
   prove every slot in 0..moved.size {
     later = later_slot(act, slot, beats)
     are_alike(act, slot, moved[slot], later, throws[later])
@@ -98,9 +96,7 @@ proof fn alike_is_equal(act: Act, slot: Int, a: Throw, b: Throw) {
   require a.landing < slot_count(act), b.landing < slot_count(act)
   claim if are_alike(act, slot, a, slot, b) { a == b }
 
-  prove 0 <= rules.time(act, a.landing) < rules.lap(act)
   prove 0 <= rules.time(act, b.landing) < rules.lap(act)
-  prove if are_alike(act, slot, a, slot, b) { a.laps == b.laps }
 }
 
 // A completion is its own start, and the only one, if nobody starts any later.
@@ -109,8 +105,6 @@ pub proof fn unmoved(act: Act, throws: [Throw]) {
   claim every other: List<Throw> {
     (rules.is_completion(act, other) and is_rotation(act, throws, 0, other)) == (other == throws)
   }
-
-  prove is_rotation(act, throws, 0, throws)
 
   rotation_is_unique(act, throws, 0, throws)
 }
@@ -122,13 +116,8 @@ proof fn is_reordered<T: Exact>(act: Act, values: [T], beats: Int, moved: [T]) {
   claim is_permutation(values, moved)
 
   step = beats * act.jugglers.size
-  later_is_stepped(act, 0, beats)
-  prove every slot, value in moved { value == values[stepped(slot, step, values.size)] } by {
-    later_is_stepped(act, slot, beats)
-  }
 
   prove moved == values[step..] + values[..step]
-  prove values == values[..step] + values[step..]
 }
 
 spec fn keeps_wishes(act: Act, throws: [Throw]) -> Bool {
@@ -158,8 +147,6 @@ proof fn total_is_kept(act: Act, throws: [Throw], beats: Int, moved: [Throw]) {
   after = range_list(0, moved.size).map(slot => duration(act, slot, moved[slot]))
   is_reordered(act, before, beats, after)
   prove before.sum() == after.sum()
-  prove before.sum() == rules.total_duration(act, throws)
-  prove after.sum() == rules.total_duration(act, moved)
 }
 
 proof fn rotation_is_allowed(act: Act, throws: [Throw], beats: Int, moved: [Throw], slot: Int) {
@@ -204,7 +191,6 @@ proof fn empty_hand_stays_fixed(act: Act, throws: [Throw], beats: Int, moved: [T
   before = range_list(0, throws.size).map(slot => is_empty_hand_of(act, throws, juggler, slot))
   after = range_list(0, moved.size).map(slot => is_empty_hand_of(act, moved, juggler, slot))
   is_reordered(act, before, beats, after)
-  prove before.count(it => it) == after.count(it => it)
   one_more(before, after, at)
 }
 
@@ -256,11 +242,8 @@ proof fn want_is_kept(act: Act, throws: [Throw], beats: Int, moved: [Throw], wan
   before = range_list(0, throws.size).map(slot => rules.is_counted(act, want, slot, throws[slot]))
   after = range_list(0, moved.size).map(slot => rules.is_counted(act, want, slot, moved[slot]))
   is_reordered(act, before, beats, after)
-  prove before.count(it => it) == after.count(it => it)
   prove before.count(it => it)
     == range_list(0, throws.size).count(slot => rules.is_counted(act, want, slot, throws[slot]))
-  prove after.count(it => it)
-    == range_list(0, moved.size).count(slot => rules.is_counted(act, want, slot, moved[slot]))
 }
 
 proof fn crossing_is_kept(act: Act, throws: [Throw], beats: Int, moved: [Throw], sides: [Bool]) {
@@ -298,7 +281,6 @@ proof fn beats_add_up(act: Act, slot: Int, first: Int, second: Int) {
     == later_slot(act, slot, stepped(first, second, act.period))
 
   later_is_stepped(act, slot, first)
-  later_is_stepped(act, later_slot(act, slot, first), second)
   later_is_stepped(act, slot, stepped(first, second, act.period))
 }
 
@@ -316,10 +298,7 @@ pub proof fn patterns_never_overlap(act: Act, throws: [Throw]) {
     }
   } by {
     same_pattern_is_mutual(act, a, throws)
-    same_pattern_is_mutual(act, throws, b)
     same_pattern_carries(act, a, throws, b)
-    same_pattern_carries(act, throws, a, b)
-    same_pattern_carries(act, a, b, throws)
   }
 
   unmoved(act, throws)
@@ -346,8 +325,6 @@ proof fn same_pattern_carries(act: Act, a: [Throw], b: [Throw], c: [Throw]) {
     } by {
       beats_add_up(act, slot, second, first)
     }
-
-    prove is_rotation(act, a, both, c)
   }
 }
 

@@ -217,8 +217,6 @@ proof fn first_difference_decides(act: Act, path: [Throw], throws: [Throw], slot
 
   if slot < path.size - 1 {
     first_difference_decides(act, path[..path.size - 1], throws, slot)
-  } else {
-    prefix_is_not_passed(act, path[..slot])
   }
 }
 
