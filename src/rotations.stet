@@ -3,6 +3,7 @@ part proofs/rotations
 
 import ./act { Act, Throw, Want, Wish }
 import ./rules { are_alike, duration, is_rotation, later_slot, owner, slot_count }
+import ./start
 import ./theorems
 
 // Returns the completion with everyone starting some beats later, or none if the coach's wishes
@@ -78,8 +79,10 @@ pub fn highest(act: Act, throws: [Throw]) -> List<Throw> {
   claim rules.is_wanted(act, result) and rules.is_same_pattern(act, throws, result)
   claim rules.is_highest_start(act, result)
 
-  // However high another start reads, nothing that the coach wrote is moved for it.
+  // However high another start reads, nothing that the coach wrote is moved for it, and the
+  // performers start with just the clubs that she asked for.
   claim every slot, throw in result { rules.keeps_wish(act, slot, throw) }
+  claim if start.clubs(act, result) returns held { held.size == act.clubs }
 
   proof unmoved(act, throws)
   var best = copy throws
@@ -106,6 +109,7 @@ pub fn highest(act: Act, throws: [Throw]) -> List<Throw> {
     same_pattern_carries(act, throws, best, other)
   }
 
+  proof theorems.completion_lands_apart(act, best)
   best
 }
 
