@@ -40,8 +40,9 @@ and the output begins:
         6     left   Ben        self 4 to your left hand
 
 It prints three completions, unless you give `--count N` or `--all`. `--brief` prints only the
-patterns. With no file, it reads standard input. It exits with 0 if there's a completion, 1 if
-there's none, 2 for a mistake in the sheet or the options, and 3 if the output couldn't be written.
+patterns, and `--distinct` lists [each pattern once](#each-pattern-once). With no file, it reads
+standard input. It exits with 0 if there's a completion, 1 if there's none, 2 for a mistake in the
+sheet or the options, and 3 if the output couldn't be written.
 
 ## The sheet
 
@@ -140,12 +141,37 @@ jugglers, all but three took under a second. With `want` or `together`, these ta
 - A thousand clubs or more with no `max`, which can take minutes or longer.
 - `--all`, if there are very many completions. It lists about 20,000 a second for four jugglers.
 
+## Each pattern once
+
+`4 2 3`, `2 3 4` and `3 4 2` are three completions, but one pattern, started on different beats.
+`--distinct` lists each pattern once. Two jugglers half a beat apart, with 7 clubs, five blanks
+each, `selfs 2..4` and `passes 3..4.5`, then get 741 patterns in place of 3,693 completions.
+
+- Two completions are the same pattern if one becomes the other when everyone starts the same whole
+  number of beats later. Hands don't matter. Swapping two jugglers' parts makes another pattern.
+- Patterns come in the order in which they first appear without the option. `--count`, `--all` and
+  the closing line count patterns.
+- Each is shown from the start that reads highest, so `5 3 1` and not `1 5 3`. The rows are read
+  left to right, from the top down. At the first throw that differs, the longer one wins, then a
+  pass over a self, and then the catcher who's earlier on the sheet.
+- Only the starts that fit the sheet are considered, so what you fixed stays where you wrote it.
+  `throws 1 ? ?` gives `1 5 3`.
+- The starting clubs and instructions are for the start that's shown. Each juggler still begins with
+  the hand that the sheet gives.
+
+The first patterns usually come as quickly as the first completions: in about a hundredth of a
+second for six jugglers with six blanks each. The search still goes through the repeats, though, up
+to one for each beat of a pattern. That shows on a very long sheet that has hardly any patterns. Two
+jugglers with 150 blanks each and only one pattern take a second to say so, and one juggler with 500
+takes 17 seconds. One juggler with thousands of blanks takes about twice as long as without the
+option. The patterns that were listed aren't kept, so `--all` takes no more memory with it.
+
 ## What's proved, and what's tested
 
 The proofs start from the act once its sheet has been read, and stop before the text is laid out.
 They cover any act, of any size.
 
-It's proved that in every completion that's printed:
+It's proved that in every completion that's printed, with `--distinct` or without:
 
 - Every throwing slot receives exactly one club, and an empty hand receives none.
 - The durations add up to the number of clubs times the period, and the list of starting clubs has
@@ -164,6 +190,9 @@ It's also proved that:
 - The search misses no completion that meets the `want` and `together` lines, and returns none
   twice. So "no completion" is only said when there is none, and "those are all" gives the true
   number.
+- When `--distinct` gets to the end of its list, every pattern has been shown exactly once, and the
+  closing line gives their number. No other start that fits the sheet reads higher than the one
+  shown.
 - No limit rules out an empty hand that the coach fixed.
 - A juggler's hands take turns, starting with the one that the act names.
 
@@ -175,7 +204,7 @@ These are only tested:
 - The cards: the hands that they name, who each club comes from, and the clubs' numbers. They're
   compared with the sheet and the printed pattern, and simulated performers act them out.
 - The reason that's given when there is no completion, including the line that it names, the order
-  of the completions, the line that says there are more, and the exit codes.
+  of the completions and of the patterns, the line that says there are more, and the exit codes.
 - That the command finishes, and doesn't crash. The proofs say nothing about a run that doesn't.
   Overflows and indexes that the compiler can't rule out are checked as it runs. The search is tried
   on generated acts of 12 to 60 slots that are known to have a completion.
@@ -192,4 +221,5 @@ check confirms each before a branch is dropped, so a slip there can't lose a com
 The rules are stated in src/rules.stet. src/routes.stet solves the landing congruences,
 src/search.stet picks the throws, and src/lookahead.stet steers it away from dead ends.
 src/planner.stet does that for `want` and `together`, by giving the bounds in src/tallies.stet to
-src/solver.stet. The lemmas are in src/theorems.stet and src/proofs/.
+src/solver.stet. src/rotations.stet finds a pattern's other starts. The lemmas are in
+src/theorems.stet and src/proofs/.
