@@ -168,18 +168,19 @@ option. The patterns that were listed aren't kept, so `--all` takes no more memo
 
 ## What's proved, and what's tested
 
-The proofs start from the act once its sheet has been read, and stop before the text is laid out.
-They cover any act, of any size.
+The proofs cover what the command works out, for a sheet of any size. They don't cover reading your
+sheet, or writing the answer out as patterns and cards (each performer's starting clubs and
+instructions). Nor do they say that an answer will come, or how soon.
 
-It's proved that in every completion that's printed, with `--distinct` or without:
+It's proved that in every completion, with `--distinct` or without:
 
 - Every throwing slot receives exactly one club, and an empty hand receives none.
-- The durations add up to the number of clubs times the period, and the list of starting clubs has
-  exactly the requested number.
+- The pattern uses exactly the requested number of clubs, and the jugglers start with that many.
 - Every duration and catcher that the coach fixed is kept.
 - Every throw is within its thrower's limits, and every pass is within its catcher's `catches`.
   A 0 that the coach fixed isn't a throw.
-- Every blank is within those limits, and is only an empty hand if its juggler's `selfs` starts at 0.
+- A blank is always filled within those limits, and is only left as an empty hand if its juggler's
+  `selfs` starts at 0.
 - Every `want` line is met, and so is `together`, which leaves nobody in a troupe without a pass.
   The other points here hold whatever is wanted.
 - Each starting club is with the right juggler, for the right beat. From the first beat on, whoever
@@ -194,29 +195,30 @@ It's also proved that:
   closing line gives their number. No other start that fits the sheet reads higher than the one
   shown.
 - No limit rules out an empty hand that the coach fixed.
-- A juggler's hands take turns, starting with the one that the act names.
+- A juggler's hands take turns, starting with the one that the sheet gives. That a card names the
+  right one for each throw, catch and starting club is only tested.
 
 These are only tested:
 
-- Reading the sheet, and printing the patterns. Generated acts of up to six slots are written as
-  sheets, with any mix of line breaks, and run through the command, and its output is compared with
-  a brute-force model.
-- The cards: the hands that they name, who each club comes from, and the clubs' numbers. They're
-  compared with the sheet and the printed pattern, and simulated performers act them out.
+- Reading the sheet, and printing the patterns. Generated sheets of up to six throws, with any mix
+  of line breaks, are run through the command, and its output is compared with a brute-force model.
+- Everything that's written on the cards, including the beats, throws, catchers and starting clubs.
+  They're compared with the sheet and the printed pattern, and simulated performers act them out.
 - The reason that's given when there is no completion, including the line that it names, the order
   of the completions and of the patterns, the line that says there are more, and the exit codes.
 - That the command finishes, and doesn't crash. The proofs say nothing about a run that doesn't.
   Overflows and indexes that the compiler can't rule out are checked as it runs. The search is tried
   on generated acts of 12 to 60 slots that are known to have a completion.
-- Speed. Without `want` or `together`, twenty jugglers with `max 5` and 100 blanks each take under a
+- Speed. Even a small sheet with `together` can take minutes, as REVIEWS.md shows.
+  Without `want` or `together`, twenty jugglers with `max 5` and 100 blanks each take under a
   second. Time grows with at least the square of the number of slots, and so does memory if there
   are no limits: 1,000 such blanks take 4 seconds and 200 MB. The search backtracks, and remembers
   its dead ends in up to 250 MB more. Narrow limits can still make it slow: a rare act of ten
   jugglers takes seconds, and one of over twenty can take minutes or longer.
 
-Two shortcuts aren't proved in themselves: finding that the possible numbers of clubs go up in
-steps, and the floating-point simplex method that finds when what's wanted is out of reach. A proved
-check confirms each before a branch is dropped, so a slip there can't lose a completion.
+The search uses two unproved shortcuts to spot dead ends, one for the number of clubs and one for
+`want` and `together`. A proved check confirms each dead end that they find. So a slip in them could
+slow or stop the command, but couldn't make it skip a completion.
 
 The rules are stated in src/rules.stet. src/routes.stet solves the landing congruences,
 src/search.stet picks the throws, and src/lookahead.stet steers it away from dead ends.
