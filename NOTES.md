@@ -1,10 +1,7 @@
 # Notes
 
 ## Open questions
-- With `--distinct`, may a pattern be shown from a start that moves what the coach wrote? The ticket
-  says to show the highest "where there's a choice of starts", and rule 3 says that a fixed throw is
-  never changed. So for now the choice is only among starts that are completions of the sheet, and
-  `throws 1 ? ?` shows `1 5 3`, not `5 3 1`.
+None.
 
 ## Rules that must always hold
 1. Every throwing slot receives exactly one club, and an empty hand receives none.
@@ -44,7 +41,7 @@
 - If a sheet has no completion even without its `want` and `together` lines, it gets the reason that
   it would without them. Otherwise the reason names the first of them, from the top, that leaves no
   completion along with those above it. It names no other line, and no number of clubs.
-- The search has no time limit.
+- The search has no time limit, and prints no progress.
 - Each juggler throws one club a beat, at the same tempo as the rest. There are no multiplexes, and
   no throws from both hands at once.
 - An offset of a whole beat or more is refused, since rotating that juggler's throws says the same.
@@ -52,7 +49,8 @@
   A tie goes to the shorter throw, then to a self, and then to the catcher who's first on the sheet.
   So even patterns tend to come first.
 - Rotations of a pattern are different completions, unless `--distinct` is given.
-- `?s`, `?p`, `?>Ben` and a fixed 0 hold their places under `--distinct`, as a fixed throw does.
+- `--distinct` never shows a start that moves what the coach wrote. `?s`, `?p`, `?>Ben` and a fixed 0
+  hold their places, as a fixed throw does.
 - Names have to match exactly, in their case and in how an accent is encoded.
 - A line, and any comment on it, ends at LF, CR LF, a lone CR, vertical tab, form feed, U+0085, U+2028
   or U+2029. A sheet may mix them. The line numbers in messages count each as one break, CR LF too.
