@@ -32,6 +32,22 @@ test "says when the landings can't be shared out" {
     == "no throw can bring a club for A's throw 1"
 }
 
+test "says when a throw would land on an empty hand" {
+  expect reason("clubs 3;juggler Ann;throws 2 ? 0")
+    == "Ann's throw 1 would land on Ann's throw 3, which is an empty hand"
+  expect reason("clubs 3;juggler A;throws 0 ? 1")
+    == "A's throw 3 would land on A's throw 1, which is an empty hand"
+  expect reason("clubs 3;juggler A;throws 3>B;juggler B;throws 0")
+    == "A's throw 1 would land on B's throw 1, which is an empty hand"
+  expect reason("clubs 3;juggler A;selfs 0;throws ?s;juggler B;throws 3>A")
+    == "B's throw 1 would land on A's throw 1, which is an empty hand"
+}
+
+test "doesn't call a slot an empty hand if a club could be thrown there" {
+  expect reason("clubs 3;juggler A;{each("throws 3", "selfs 0..3;throws ?s")};juggler B;throws 3>A")
+    == "A's throw 1 and B's throw 1 would both land on A's throw 1"
+}
+
 test "says when the number of clubs is the trouble" {
   pair = "juggler A;selfs 3;passes 4;throws ?;juggler B;selfs 3;passes 4;throws ?"
   expect reason("clubs 2;{pair}") == "these throws and limits need at least 6 clubs, not 2"
