@@ -284,6 +284,26 @@ fn fill(
   }
 }
 
+// Returns the slot that each toss from this one would land on, or none for an empty hand. In a small
+// act, longer tosses than these land nowhere new.
+pub fn landings_from(act: Act, slot: Int) -> List<Int?> {
+  count = act.jugglers.size
+  (thrower, beat) = (slot % count, slot / count)
+  thrown_at = act.jugglers[thrower].offset + beat * act.ticks_per_beat
+  var landings = List<Int?>()
+  for duration in 0..=10 * act.ticks_per_beat {
+    for catcher, juggler in act.jugglers {
+      since_first_beat = thrown_at + duration - juggler.offset
+      if since_first_beat % act.ticks_per_beat != 0 { continue }
+      if not is_acceptable(act, thrower, beat, Toss { catcher, duration }) { continue }
+      landing = since_first_beat / act.ticks_per_beat % act.period * count + catcher
+      landings.push_unique(if duration > 0 { landing } else { none })
+    }
+  }
+
+  landings
+}
+
 fn is_acceptable(act: Act, thrower: Int, beat: Int, toss: Toss) -> Bool {
   wish = act.jugglers[thrower].wishes[beat]
   limits = act.jugglers[thrower].limits

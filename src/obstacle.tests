@@ -130,6 +130,48 @@ test "the reason allows for fixed empty hands, and never blames the limits for o
   }
 }
 
+fn slot_named(act: Act, owner: Str, number: Str) -> Int {
+  juggler = act.jugglers.find_where(each => "{each.name}'s" == owner) else panic("no such juggler")
+  act.slot(juggler, (number.to_int() else panic("not a number")) - 1)
+}
+
+// Checks a reason that says where some throws would land, and returns false for any other.
+fn check_landings(act: Act) -> Bool {
+  if not model.completions(act).is_empty() { return false }
+  text = explain(act).replace(",", "")
+  match text.words().list() {
+    [a, _, m, "and", b, _, n, "would", "both", "land", "on", c, _, k] => {
+      for slot in [slot_named(act, a, m), slot_named(act, b, n)] {
+        expect model.landings_from(act, slot).filter_map(each => each) == [slot_named(act, c, k)]
+      }
+    }
+    [a, _, m, "would", "land", "on", b, _, n, "which", "is", "an", "empty", "hand"] => {
+      expect model.landings_from(act, slot_named(act, a, m)) == [slot_named(act, b, n)]
+      expect model.landings_from(act, slot_named(act, b, n)) == [none]
+    }
+    else => {
+      expect not text.contains("would")
+      return false
+    }
+  }
+
+  true
+}
+
+// Few acts get such a reason, so each run tries many.
+test "what's said to land is a real throw, and what's called an empty hand is one" (seed: u32) {
+  for step in 0..20 {
+    drawn = seed +% u32(step)
+    _ = check_landings(model.small_act(drawn))
+    _ = check_landings(model.small_act_with_empty_hands(drawn))
+  }
+}
+
+test "the drawn acts include ones whose throws would land together" {
+  seeds = List.filled_by(300, seed => u32(seed))
+  expect seeds.count(seed => check_landings(model.small_act_with_empty_hands(seed))) >= 10
+}
+
 // Narrow limits leave gaps between the possible numbers of clubs, which `small_act` seldom does.
 test "the reason is true when the limits are narrow" {
   (jugglers, period) = each((2, 1), (2, 2), (2, 3), (3, 1))
