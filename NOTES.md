@@ -28,6 +28,8 @@ None.
 - Any other fixed throw that's beyond a limit means that there's no completion.
 - The reason that's given for no completion never blames the limits for a fixed empty hand, and the
   numbers of clubs that it names allow for one.
+- A reason never has an empty hand land. Where one of two throws that clash is a fixed 0, or a blank
+  that can only be a 0, it says that the other would land on an empty hand.
 - A blank may be an empty hand only if its juggler's `selfs` starts at 0. So `selfs 0` allows empty
   hands, and `selfs ..4` doesn't.
 - `max`, `selfs` and `passes` limit what a juggler throws. Only `catches` limits what's passed to

@@ -284,8 +284,8 @@ fn fill(
   }
 }
 
-// Returns the slot that each toss from this one would land on, or none for an empty hand. In a small
-// act, longer tosses than these land nowhere new.
+// Returns the slot that each toss from this one would land on, or none for an empty hand. In a
+// small act, longer tosses than these land nowhere new.
 pub fn landings_from(act: Act, slot: Int) -> List<Int?> {
   count = act.jugglers.size
   (thrower, beat) = (slot % count, slot / count)

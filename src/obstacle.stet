@@ -93,14 +93,25 @@ fn collision(act: Act, open_routes: [List<Route>]) -> Text? {
   for slot, choices in open_routes {
     [route] = choices else continue
     if feeders.get(route.landing) is some(other) {
-      both = "{slot_name(act, other)} and {slot_name(act, slot)}"
-      return "{both} would both land on {slot_name(act, route.landing)}"
+      (first, second) = (slot_name(act, other), slot_name(act, slot))
+      return if is_empty_hand(open_routes, slot) {
+        "{first} would land on {second}, which is an empty hand"
+      } else if is_empty_hand(open_routes, other) {
+        "{second} would land on {first}, which is an empty hand"
+      } else {
+        "{first} and {second} would both land on {slot_name(act, route.landing)}"
+      }
     }
 
     feeders[route.landing] = slot
   }
 
   none
+}
+
+// Says whether the slot can only be a 0.
+fn is_empty_hand(open_routes: [List<Route>], slot: Size) -> Bool {
+  open_routes[slot] == [Route { landing: slot, fewest_laps: 0, most_laps: 0 }]
 }
 
 fn starved_slot(act: Act, open_routes: [List<Route>]) -> Text? {
