@@ -32,6 +32,16 @@ for clubs in 18 19 20 21; do
   expect_answer 2 1 "line 32 can't be met"
 done
 
+# Exact counts that can only just not be met.
+{
+  echo 'clubs 22'
+  for juggler in 1 2 3 4 5 6; do
+    printf '%s\n' "juggler J$juggler" 'max 4' 'throws ? ? ? ? ? ?p ? ?' \
+      'want 3.. throws of ..3' 'want 1 pass'
+  done
+} > sheet
+expect_answer 2 1 "line 16 can't be met"
+
 # Longer patterns and larger troupes, with time to spare.
 troupe 20 6 20 '10 passes' '10 passes'
 expect_answer 20 0 'Completion 3'
