@@ -92,3 +92,42 @@ feed 20 6 5 Ann 'max 5;want 2 selfs of 4'
 expect_answer 0 'Completion 3'
 feed 21 6 5 Ann 'max 5;want 2 selfs of 2'
 expect_answer 0 'Completion 3'
+
+# Where the feeders are on the sheet makes no difference to whether there's a completion:
+# expect_alike FEEDERS OTHER_FEEDERS LINES.
+expect_alike() {
+  feed "$clubs" 6 "$period" "$1" "$3"
+  answer
+  expected=$code
+  feed "$clubs" 6 "$period" "$2" "$3"
+  expect_answer "$expected" ''
+}
+
+# With one feeder, `together` means that everyone catches a pass.
+expect_all_fed() {
+  feed "$clubs" 6 "$period" "$1" "$2;want 1.. catches"
+  answer
+  expected=$code
+  mv out all_catch
+  feed "$clubs" 6 "$period" "$1" "$2"
+  add_together
+  expect_answer "$expected" ''
+  [ "$code" = 1 ] || cmp -s out all_catch || give_up 'the completions differ'
+}
+
+# Six jugglers want all but a few of their throws as selfs of one duration. The clubs go round from
+# 17 to 23.
+clubs=17
+for period in 4 5 6 7; do
+  for limits in "$narrow" 'max 5'; do
+    for duration in 2 3 4; do
+      for others in 1 2 3; do
+        want="want $((period - others)) selfs of $duration"
+        expect_alike Ann Flo "$limits;$want"
+        expect_alike 'Ann Ben' 'Cy Flo' "$limits;$want"
+        expect_all_fed Di "$limits;want ..$others selfs of $duration"
+        clubs=$((17 + (clubs - 16) % 7))
+      done
+    done
+  done
+done
