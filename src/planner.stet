@@ -19,6 +19,7 @@ pub type Planner {
   choices: List<Choice>,
   tallies: List<Tally>,
   solver: Solver,
+  is_revealing: Bool = false,  // whether it has the tallies that only a hard question needs
 }
   claim choices.are_for(@act, @choices) and tallies.start_with_laps(@act, @choices, @tallies)
   claim every each in @tallies { each.is_sound(@act, @choices) }
@@ -46,7 +47,13 @@ pub fn Planner.can_finish(edit self, path: [Throw]) -> Bool? {
   }
 
   loop {
-    columns = match @solver.solve(@bounds_after(path)) {
+    answer = @solver.solve(@bounds_after(path), if @is_revealing { none } else { 1 })
+    if answer is :unknown and not @is_revealing {
+      @reveal_more()
+      continue
+    }
+
+    columns = match answer {
       :solved(found) => found
       :impossible => return false
       :unknown => return none
@@ -64,6 +71,15 @@ pub fn Planner.can_finish(edit self, path: [Throw]) -> Bool? {
     @tallies.push(tallies.of_crossings(@act, @choices, sides))
     @solver = solver_for(@choices, @tallies)
   }
+}
+
+// More rows slow every step, and most acts never need these.
+fn Planner.reveal_more(edit self) {
+  claim @act == old @act
+
+  @tallies.append(tallies.revealing(@act, @choices))
+  @solver = solver_for(@choices, @tallies)
+  @is_revealing = true
 }
 
 // The path rules out the other choices in its slots, and says how many laps its own ones take.

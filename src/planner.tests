@@ -23,6 +23,7 @@ fn is_wanted(act: Act, throws: [Throw]) -> Bool {
 test "knows exactly which paths lead to a wanted completion" (seed: u32, drawn: u32) {
   act = model.with_any_demands(each(model.small_act(seed), model.open_act(seed)), drawn)
   var planner = Planner.of(act) else return
+  if each(false, true) { planner.reveal_more() }  // An act this small seldom needs to.
   found = completions(act)
   wanted = found.filter(throws => is_wanted(act, throws))
   expect planner.can_finish([]) == not wanted.is_empty()

@@ -8,7 +8,7 @@ import ./simplex { Bounds, Simplex, Term }
 
 pub type Answer = solved(columns: List<Int>) | impossible | unknown
 
-const first_patience = 50
+const first_patience = 5
 
 // The variables are the columns, and then the rows' sums.
 pub type Solver {
@@ -16,8 +16,8 @@ pub type Solver {
   pub readonly rows: List<List<Term>>,
   simplex: Simplex,
   failures: List<Size>,  // for each variable, how often a branch on it has failed at once
-  patience: Int = 0,     // how many branches this try may take
-  branches: Int = 0,     // how many it has taken
+  patience: Int = 0,     // how many dead ends this try may meet
+  dead_ends: Int = 0,    // how many it has met
 }
 
 pub spec fn row_sum(terms: [Term], columns: [Int]) -> Int {
@@ -51,8 +51,8 @@ pub fn Solver.new(column_count: Size, rows: [List<Term>]) -> Solver {
   }
 }
 
-// Takes bounds for each variable.
-pub fn Solver.solve(edit self, take bounds: List<Bounds>) -> Answer {
+// Takes bounds for each variable. If there's a limit on the tries, it gives up after that many.
+pub fn Solver.solve(edit self, take bounds: List<Bounds>, most_tries: Int? = none) -> Answer {
   require bounds.size == @column_count + @rows.size
   claim @column_count == old @column_count and @rows == old @rows
   claim if result is :impossible {
@@ -64,12 +64,14 @@ pub fn Solver.solve(edit self, take bounds: List<Bounds>) -> Answer {
   // A poor first split can double all the work below it, so a long search starts over, with more
   // patience and with what it has learned of the failures.
   @patience = first_patience
-  loop {
-    @branches = 0
+  var tries = 0
+  while tries != most_tries {
+    tries += 1
+    @dead_ends = 0
     answer = @branch(edit bounds, none)
     if answer is not :unknown { return answer }
-    if @branches <= @patience { break }
-    @patience += @patience / 2
+    if @dead_ends <= @patience { break }
+    @patience += @patience / 5
     for edit count in @failures { count /= 2 }
   }
 
@@ -86,12 +88,12 @@ fn Solver.branch(edit self, edit bounds: List<Bounds>, narrowed: Size?) -> Answe
     every columns: List<Int> { not is_solution(@rows, bounds, columns) }
   }
 
-  @branches += 1
-  if @branches > @patience { return :unknown }
+  if @dead_ends > @patience { return :unknown }
   match @simplex.solve(bounds) {
     :in_bounds => {}
     :gave_up => return :unknown
     :out_of_bounds(weights) => {
+      @dead_ends += 1
       if narrowed is some(variable) { @failures[variable] += 1 }
       return if refutes(@rows, bounds, whole_weights(weights)) { :impossible } else { :unknown }
     }

@@ -44,12 +44,12 @@ pub spec fn start_with_laps(act: Act, open: [Choice], tallies: [Tally]) -> Bool 
     and tallies[1].bounds.low == act.clubs
 }
 
-// Returns how many tallies `all` may make, without making them.
+// Returns about how many tallies the act may need, without making them.
 pub fn count(act: Act) -> Int {
   2 + 2 * act.slot_count() + act.demands.size + (act.jugglers.size + 1) * (tallied_durations + 1)
 }
 
-// Returns the tallies for everything but `together`.
+// Returns the tallies that state the rules and the `want` lines.
 pub fn all(act: Act, open: [Choice]) -> List<Tally> {
   proved require choices.are_for(act, open)
   claim start_with_laps(act, open, result)
@@ -67,7 +67,7 @@ pub fn all(act: Act, open: [Choice]) -> List<Tally> {
     if demand.goal is :want(want) { tallies.push(of_want(act, open, want)) }
   }
 
-  tallies + revealing(act, open)
+  tallies
 }
 
 spec fn is_in_range(act: Act, open: [Choice], factors: [Int], low: Int?, high: Int?) -> Bool {
@@ -168,9 +168,11 @@ pub fn of_crossings(act: Act, open: [Choice], sides: [Bool]) -> Tally {
   tally(act, open, factors, 1, none)
 }
 
-// These rule nothing out by their bounds, but they have to be whole numbers. When the demands call
-// for half a club or half a 4, the solver sees it here, without trying each place for it.
-fn revealing(act: Act, open: [Choice]) -> List<Tally> {
+// Most of these rule nothing out by their bounds, but they have to be whole numbers. When the
+// demands call for half a club, half a pass or half a 4, the solver sees it here, without trying
+// each place for it.
+pub fn revealing(act: Act, open: [Choice]) -> List<Tally> {
+  proved require choices.are_for(act, open)
   claim every each in result { each.is_sound(act, open) }
 
   var durations = open.map(choice => choice.duration(act)).sorted()
@@ -179,22 +181,52 @@ fn revealing(act: Act, open: [Choice]) -> List<Tally> {
   var tallies =
     durations.map(ticks => unbounded(act, open, choice => one_if(choice.duration(act) == ticks)))
   for juggler in 0..act.jugglers.size {
+    tallies.push(of_passes_by(act, open, juggler))
+    tallies.append(of_laps_and_durations(act, open, juggler, durations))
+  }
+
+  tallies
+}
+
+fn of_passes_by(act: Act, open: [Choice], juggler: Size) -> Tally {
+  proved require choices.are_for(act, open) and juggler < act.jugglers.size
+  claim result.is_sound(act, open)
+
+  // Left to the wider splits, `together` would be met by half a pass from each juggler.
+  if act.jugglers.size > 1 and act.demands.any(demand => demand.goal is :together) {
+    return of_crossings(act, open, List.filled_by(act.jugglers.size, other => other == juggler))
+  }
+
+  unbounded(
+    act,
+    open,
+    choice => one_if(choice.thrower(act) == juggler and choice.catcher(act) != juggler),
+  )
+}
+
+// The laps that a juggler catches are the clubs that they start with.
+fn of_laps_and_durations(act: Act, open: [Choice], juggler: Size, durations: [Int]) -> List<Tally> {
+  claim every each in result { each.is_sound(act, open) }
+
+  thrown = unbounded(
+    act,
+    open,
+    choice => one_if(choice.thrower(act) == juggler) * choice.route.fewest_laps,
+  )
+  caught = unbounded(
+    act,
+    open,
+    choice => one_if(choice.catcher(act) == juggler) * choice.route.fewest_laps,
+  )
+  var tallies: List<Tally> = [thrown, caught]
+  for ticks in durations {
     tallies.push(
       unbounded(
         act,
         open,
-        choice => one_if(choice.thrower(act) == juggler) * choice.route.fewest_laps,
+        choice => one_if(choice.thrower(act) == juggler and choice.duration(act) == ticks),
       )
     )
-    for ticks in durations {
-      tallies.push(
-        unbounded(
-          act,
-          open,
-          choice => one_if(choice.thrower(act) == juggler and choice.duration(act) == ticks),
-        )
-      )
-    }
   }
 
   tallies
