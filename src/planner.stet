@@ -9,7 +9,7 @@ import ./demands
 import ./rules
 import ./simplex { Bounds }
 import ./solver { Solver }
-import ./tallies { Tally, columns_for }
+import ./tallies { Tally, columns_for, solver_for }
 
 // The solver keeps a float for each pair of rows, so this many take 200 MB.
 const max_rows = 5_000
@@ -33,10 +33,6 @@ pub fn Planner.of(act: Act) -> Planner? {
   open = choices.all(act)
   rows = tallies.all(act, open)
   Planner { act, solver: solver_for(open, rows), choices: open, tallies: rows }
-}
-
-fn solver_for(open: [Choice], rows: [Tally]) -> Solver {
-  Solver.new(open.size, rows.map(each => each.terms))
 }
 
 // Says whether a wanted completion begins with the path. Returns none if it can't tell.

@@ -8,11 +8,14 @@ import ./demands
 import ./routes
 import ./rules
 import ./simplex { Bounds, Term }
-import ./solver { row_sum, weighted_sum }
+import ./solver { Solver, row_sum, weighted_sum }
 import ./theorems
 
 // Only this many of the shortest durations get a tally, since an act with no limits has very many.
 const tallied_durations = 4
+
+// Asking whether a juggler could do without passes only saves time, so it mustn't take long.
+const tries_alone = 15
 
 // It has a column for each choice, which is 1 if the pattern makes that choice, and otherwise 0.
 pub data Tally { terms: List<Term>, bounds: Bounds }
@@ -42,6 +45,10 @@ pub spec fn start_with_laps(act: Act, open: [Choice], tallies: [Tally]) -> Bool 
     and tallies[1].has_factors(open.map(choice => Int(choice.route.most_laps)))
     and tallies[0].bounds.high == act.clubs
     and tallies[1].bounds.low == act.clubs
+}
+
+pub fn solver_for(open: [Choice], tallies: [Tally]) -> Solver {
+  Solver.new(open.size, tallies.map(each => each.terms))
 }
 
 // Returns about how many tallies the act may need, without making them.
@@ -181,27 +188,73 @@ pub fn revealing(act: Act, open: [Choice]) -> List<Tally> {
   var tallies =
     durations.map(ticks => unbounded(act, open, choice => one_if(choice.duration(act) == ticks)))
   for juggler in 0..act.jugglers.size {
-    tallies.push(of_passes_by(act, open, juggler))
-    tallies.append(of_laps_and_durations(act, open, juggler, durations))
+    sums = of_laps_and_durations(act, open, juggler, durations)
+    tallies.push(of_passes_by(act, open, juggler, sums))
+    tallies.append(sums)
   }
 
   tallies
 }
 
-fn of_passes_by(act: Act, open: [Choice], juggler: Size) -> Tally {
+// The sums are the juggler's other revealing tallies.
+fn of_passes_by(act: Act, open: [Choice], juggler: Size, sums: [Tally]) -> Tally {
   proved require choices.are_for(act, open) and juggler < act.jugglers.size
+  proved require every each in sums { each.is_sound(act, open) }
   claim result.is_sound(act, open)
 
-  // Left to the wider splits, `together` would be met by half a pass from each juggler.
-  if act.jugglers.size > 1 and act.demands.any(demand => demand.goal is :together) {
-    return of_crossings(act, open, List.filled_by(act.jugglers.size, other => other == juggler))
-  }
-
-  unbounded(
+  passes = unbounded(
     act,
     open,
     choice => one_if(choice.thrower(act) == juggler and choice.catcher(act) != juggler),
   )
+  if act.jugglers.size == 1 { return passes }
+
+  // Left to the wider splits, `together` would be met by half a pass from each juggler.
+  if act.demands.any(demand => demand.goal is :together) {
+    return of_crossings(act, open, List.filled_by(act.jugglers.size, other => other == juggler))
+  }
+
+  // A juggler's own lines may be impossible without a pass. That's quick to see with nobody else
+  // there, but in the whole troupe it would be found again for each way that the others can throw.
+  above_zero_if_needed(act, open, passes, of_one_juggler(act, open, juggler) + sums)
+}
+
+// Returns those of the tallies in `all` that are about this juggler.
+fn of_one_juggler(act: Act, open: [Choice], juggler: Size) -> List<Tally> {
+  proved require choices.are_for(act, open)
+  claim every each in result { each.is_sound(act, open) }
+
+  var tallies = List<Tally>()
+  for slot in 0..act.slot_count() {
+    if act.juggler_of(slot) != juggler { continue }
+    tallies.push(of_throws_from(act, open, slot))
+    tallies.push(of_landings_on(act, open, slot))
+  }
+
+  for demand in act.demands {
+    invariant every each in tallies { each.is_sound(act, open) }
+
+    if demand.goal is :want(want) and want.juggler == juggler {
+      tallies.push(of_want(act, open, want))
+    }
+  }
+
+  tallies
+}
+
+// Raises the tally's low bound to 1, if the others can't be kept with less.
+fn above_zero_if_needed(act: Act, open: [Choice], wide: Tally, others: [Tally]) -> Tally {
+  proved require wide.is_sound(act, open) and every each in others { each.is_sound(act, open) }
+  claim result.is_sound(act, open)
+
+  trial = others + [Tally { ..wide, bounds: Bounds { ..wide.bounds, high: 0 } }]
+  var alone = solver_for(open, trial)
+  if alone.solve(widest_bounds(open, trial), tries_alone) is not :impossible { return wide }
+  Tally { ..wide, bounds: Bounds { ..wide.bounds, low: 1 } }
+}
+
+fn widest_bounds(open: [Choice], tallies: [Tally]) -> List<Bounds> {
+  List.filled(open.size, Bounds { low: 0, high: 1 }) + tallies.map(each => each.bounds)
 }
 
 // The laps that a juggler catches are the clubs that they start with.
