@@ -1,23 +1,34 @@
 // Looks for whole numbers that keep some weighted sums, and the numbers themselves, within bounds.
 //
 // This is branch and bound. The simplex method proposes, and each of its answers is checked in
-// exact arithmetic, so a rounding error can only cost time.
+// exact arithmetic, so a rounding error can only cost time. Each dead end leaves a lesson, which
+// keeps one juggler's trouble from being found again for each way that the others can throw.
 part proofs/solver
 
+import ./lessons { Limit }
 import ./simplex { Bounds, Simplex, Term }
 
 pub type Answer = solved(columns: List<Int>) | impossible | unknown
 
+// The bounds of a branch that's refuted keep all of its lesson's limits.
+type Finding = solved(columns: List<Int>) | refuted(lesson: List<Limit>) | unknown
+
 const first_patience = 5
+
+// Every branch looks through the lessons, so only the shorter ones are kept.
+const max_lessons = 2_000
+const max_lesson_size = 500
 
 // The variables are the columns, and then the rows' sums.
 pub type Solver {
   pub readonly column_count: Size,
   pub readonly rows: List<List<Term>>,
+  pub readonly widest: List<Bounds>,  // for each variable
   simplex: Simplex,
-  failures: List<Size>,  // for each variable, how often a branch on it has failed at once
-  patience: Int = 0,     // how many dead ends this try may meet
-  dead_ends: Int = 0,    // how many it has met
+  lessons: List<List<Limit>> = [],
+  blame: List<F64>,    // for each variable, how often it's been in a lesson lately
+  patience: Int = 0,   // how many dead ends this try may meet
+  dead_ends: Int = 0,  // how many it has met
 }
 
 pub spec fn row_sum(terms: [Term], columns: [Int]) -> Int {
@@ -42,18 +53,26 @@ pub spec fn weighted_sum(factors: [Int], columns: [Int]) -> Int {
   weighted_sum(factors[..factors.size - 1], columns) + last * (columns.get(factors.size - 1) else 0)
 }
 
-pub fn Solver.new(column_count: Size, rows: [List<Term>]) -> Solver {
+// Takes the widest bounds that each variable will be given.
+pub fn Solver.new(rows: [List<Term>], widest: [Bounds]) -> Solver {
+  require widest.size >= rows.size
+
+  column_count = widest.size - rows.size
   Solver {
     column_count,
     rows,
+    widest,
     simplex: Simplex.new(column_count, rows),
-    failures: List.filled(column_count + rows.size, 0),
+    blame: List.filled(widest.size, 0.0),
   }
 }
 
 // Takes bounds for each variable. If there's a limit on the tries, it gives up after that many.
 pub fn Solver.solve(edit self, take bounds: List<Bounds>, most_tries: Int? = none) -> Answer {
-  require bounds.size == @column_count + @rows.size
+  require bounds.size == @widest.size and every variable, each in bounds {
+    @widest[variable].low <= each.low and each.high <= @widest[variable].high
+  }
+
   claim @column_count == old @column_count and @rows == old @rows
   claim if result is :impossible {
     every columns: List<Int> { not is_solution(@rows, old bounds, columns) }
@@ -62,17 +81,20 @@ pub fn Solver.solve(edit self, take bounds: List<Bounds>, most_tries: Int? = non
   if bounds.any(each => each.low > each.high) { return :impossible }
 
   // A poor first split can double all the work below it, so a long search starts over, with more
-  // patience and with what it has learned of the failures.
+  // patience and with what it has learned.
   @patience = first_patience
   var tries = 0
   while tries != most_tries {
     tries += 1
     @dead_ends = 0
-    answer = @branch(edit bounds, none)
-    if answer is not :unknown { return answer }
-    if @dead_ends <= @patience { break }
+    match @branch(edit bounds) {
+      :solved(columns) => return :solved(columns)
+      :refuted(_) => return :impossible
+      :unknown => if @dead_ends <= @patience { break }
+    }
+
     @patience += @patience / 5
-    for edit count in @failures { count /= 2 }
+    for edit each in @blame { each /= 2.0 }
   }
 
   // Whatever rounding error spoiled this answer would spoil the next ones too.
@@ -80,12 +102,10 @@ pub fn Solver.solve(edit self, take bounds: List<Bounds>, most_tries: Int? = non
   :unknown
 }
 
-// `narrowed` is the variable whose bounds the caller has just narrowed.
-fn Solver.branch(edit self, edit bounds: List<Bounds>, narrowed: Size?) -> Answer {
-  require bounds.size == @column_count + @rows.size
-  claim @column_count == old @column_count and @rows == old @rows and bounds == old bounds
-  claim if result is :impossible {
-    every columns: List<Int> { not is_solution(@rows, bounds, columns) }
+fn Solver.branch(edit self, edit bounds: List<Bounds>) -> Finding {
+  if lessons.closest(@lessons, bounds) is some(lesson) {
+    last = lesson.first_where(limit => not limit.is_kept_by(bounds)) else return :refuted(lesson)
+    return @branch_beyond(edit bounds, last, lesson, false)
   }
 
   if @dead_ends > @patience { return :unknown }
@@ -94,32 +114,118 @@ fn Solver.branch(edit self, edit bounds: List<Bounds>, narrowed: Size?) -> Answe
     :gave_up => return :unknown
     :out_of_bounds(weights) => {
       @dead_ends += 1
-      if narrowed is some(variable) { @failures[variable] += 1 }
-      return if refutes(@rows, bounds, whole_weights(weights)) { :impossible } else { :unknown }
+      lesson = @lesson_from(bounds, whole_weights(weights)) else return :unknown
+
+      // Most questions end at their first dead end, and those lessons would crowd out the rest.
+      if @dead_ends > 1 { @learn(lesson) }
+      return :refuted(lesson)
     }
   }
 
   variable = @variable_to_split() else return @rounded(bounds)
   (whole, value) = (bounds[variable], @simplex.values[variable])
   below = value.floor().to_int(whole.low, whole.high - 1) else return :unknown
-  var halves = [Bounds { ..whole, high: below }, Bounds { ..whole, low: below + 1 }]
+  lower = Limit { variable, is_upper: true, value: below }
 
   // Most columns end up at 0, so raising one settles much more than lowering it.
-  if variable < @column_count or value - value.floor() > 0.5 { halves.reverse() }
-  bounds[variable] = halves[0]
-  var answer = @branch(edit bounds, variable)
-  if answer is :impossible {
-    bounds[variable] = halves[1]
-    answer = @branch(edit bounds, variable)
+  split = if variable < @column_count or value - value.floor() > 0.5 {
+    lower.opposite()
+  } else {
+    lower
   }
 
-  bounds[variable] = whole
-  answer
+  finding = @branch_within(edit bounds, split)
+  :refuted(lesson) = finding else return finding
+
+  // If the split wasn't to blame, its other half would fail for the same reason.
+  if not lesson.any(limit => split.implies(limit)) { return finding }
+  @branch_beyond(edit bounds, split, lesson, true)
 }
 
-// Returns a variable that isn't a whole number yet. One that has failed before is likely to be near
-// the trouble again. Splitting columns is the quick way to a solution, so the first try does that,
-// but splitting a sum rules out much more.
+fn Solver.branch_within(edit self, edit bounds: List<Bounds>, split: Limit) -> Finding {
+  whole = bounds[split.variable]
+  bounds[split.variable] = split.narrow(whole)
+  finding = @branch(edit bounds)
+  bounds[split.variable] = whole
+  finding
+}
+
+// Tries the other half of a split, when the lesson refutes the half that's within it.
+fn Solver.branch_beyond(
+  edit self,
+  edit bounds: List<Bounds>,
+  split: Limit,
+  lesson: [Limit],
+  is_new: Bool,
+) -> Finding {
+  rest = split.opposite()
+  finding = @branch_within(edit bounds, rest)
+  :refuted(other) = finding else return finding
+  if not other.any(limit => rest.implies(limit)) { return finding }
+  both = lessons.joined(split, lesson, other)
+  if is_new { @learn(both) }
+  :refuted(both)
+}
+
+fn Solver.learn(edit self, lesson: [Limit]) {
+  for limit in lesson { @blame[limit.variable] += 1.0 }
+
+  if lesson.size > max_lesson_size { return }
+  if @lessons.size == max_lessons {
+    @lessons.sort_by(each => each.size)
+    @lessons.truncate(max_lessons / 2)
+  }
+
+  @lessons.push(lesson)
+}
+
+// Returns none if the weights don't refute the bounds after all.
+fn Solver.lesson_from(self, bounds: [Bounds], weights: [Int]) -> List<Limit>? {
+  lesson = @limits_to_blame(bounds, weights)
+  var narrowed = copy @widest
+  for limit in lesson {
+    narrowed[limit.variable] = limit.narrow(narrowed[limit.variable])
+  }
+
+  if refutes(@rows, narrowed, weights) { lesson } else { none }
+}
+
+// The rows, each times its weight, less their sums, add up to 0. The bounds keep that total below
+// 0, so this widens those that matter least, for as long as it stays there, and returns the rest.
+fn Solver.limits_to_blame(self, bounds: [Bounds], weights: [Int]) -> List<Limit> {
+  var factors = List.filled(@column_count, 0)
+  for row, terms in @rows {
+    if weights[row] != 0 { add_row(edit factors, terms, weights[row]) }
+  }
+
+  factors.append(weights.map(weight => -weight))
+  var narrowed = List<(i128, Limit)>()
+  for variable, factor in factors {
+    is_upper = factor > 0
+    (each, widest) = (bounds[variable], @widest[variable])
+    (value, room) = if is_upper {
+      (each.high, widest.high - each.high)
+    } else {
+      (each.low, each.low - widest.low)
+    }
+
+    if factor != 0 and room > 0 {
+      narrowed.push((i128(factor.abs()) * room, Limit { variable, is_upper, value }))
+    }
+  }
+
+  narrowed.sort_by(((rise, _)) => rise)
+  var total = greatest_sum(factors, bounds), blamed = List<Limit>()
+  for (rise, limit) in narrowed {
+    if total + rise < 0 { total += rise } else { blamed.push(limit) }
+  }
+
+  blamed.sorted_by(limit => -limit.variable)
+}
+
+// Returns a variable that isn't a whole number yet. One that's been blamed before is likely to be
+// near the trouble again. Splitting columns is the quick way to a solution, so the first try does
+// that, but splitting a sum rules out much more.
 fn Solver.variable_to_split(self) -> Size? {
   var best: Size? = none, best_score = 0.0
   for variable in @simplex.basis {
@@ -127,16 +233,16 @@ fn Solver.variable_to_split(self) -> Size? {
     fraction = (value - value.round()).abs()
     is_sum = variable >= @column_count
     if fraction < 1e-5 or (is_sum and @patience == first_patience) { continue }
-    reach = if is_sum { 10.0 } else { 1.0 }
-    score = fraction * reach * (F64(@failures[variable]) + 0.01)
+    reach = if is_sum { 30.0 } else { 1.0 }
+    score = fraction * reach * (@blame[variable] + 0.01)
     if score > best_score { (best, best_score) = (variable, score) }
   }
 
   best
 }
 
-fn Solver.rounded(self, bounds: [Bounds]) -> Answer {
-  claim result is not :impossible
+fn Solver.rounded(self, bounds: [Bounds]) -> Finding {
+  claim result is not :refuted(_)
 
   var columns = List<Int>()
   for column, each in bounds[..@column_count] {

@@ -48,7 +48,8 @@ pub spec fn start_with_laps(act: Act, open: [Choice], tallies: [Tally]) -> Bool 
 }
 
 pub fn solver_for(open: [Choice], tallies: [Tally]) -> Solver {
-  Solver.new(open.size, tallies.map(each => each.terms))
+  widest = List.filled(open.size, Bounds { low: 0, high: 1 }) + tallies.map(each => each.bounds)
+  Solver.new(tallies.map(each => each.terms), widest)
 }
 
 // Returns about how many tallies the act may need, without making them.
@@ -249,12 +250,8 @@ fn above_zero_if_needed(act: Act, open: [Choice], wide: Tally, others: [Tally]) 
 
   trial = others + [Tally { ..wide, bounds: Bounds { ..wide.bounds, high: 0 } }]
   var alone = solver_for(open, trial)
-  if alone.solve(widest_bounds(open, trial), tries_alone) is not :impossible { return wide }
+  if alone.solve(alone.widest, tries_alone) is not :impossible { return wide }
   Tally { ..wide, bounds: Bounds { ..wide.bounds, low: 1 } }
-}
-
-fn widest_bounds(open: [Choice], tallies: [Tally]) -> List<Bounds> {
-  List.filled(open.size, Bounds { low: 0, high: 1 }) + tallies.map(each => each.bounds)
 }
 
 // The laps that a juggler catches are the clubs that they start with.
