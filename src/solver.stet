@@ -10,10 +10,20 @@ import ./simplex { Bounds, Simplex, Term }
 
 pub type Answer = solved(columns: List<Int>) | impossible | unknown
 
+// How much a split on a variable is likely to settle. A gate is a sum that lets part of the system
+// affect the rest, unless it's 0.
+pub table Priority | weight: F64 {
+  column           | 1.0
+  low              | 30.0
+  high             | 150.0
+  gate             | 100.0
+}
+
 // The bounds of a branch that's refuted keep all of its lesson's limits.
 type Finding = solved(columns: List<Int>) | refuted(lesson: List<Limit>) | unknown
 
 const first_patience = 5
+const tolerance = 1e-5  // A value that's this near a whole number is taken for it.
 
 // Every branch looks through the lessons, so only the shorter ones are kept.
 const max_lessons = 2_000
@@ -24,6 +34,7 @@ pub type Solver {
   pub readonly column_count: Size,
   pub readonly rows: List<List<Term>>,
   pub readonly widest: List<Bounds>,  // for each variable
+  priorities: List<Priority>,
   simplex: Simplex,
   lessons: List<List<Limit>> = [],
   blame: List<F64>,    // for each variable, how often it's been in a lesson lately
@@ -53,15 +64,16 @@ pub spec fn weighted_sum(factors: [Int], columns: [Int]) -> Int {
   weighted_sum(factors[..factors.size - 1], columns) + last * (columns.get(factors.size - 1) else 0)
 }
 
-// Takes the widest bounds that each variable will be given.
-pub fn Solver.new(rows: [List<Term>], widest: [Bounds]) -> Solver {
-  require widest.size >= rows.size
+// Takes the widest bounds that each variable will be given, and a priority for each row.
+pub fn Solver.new(rows: [List<Term>], widest: [Bounds], priorities: [Priority]) -> Solver {
+  require widest.size >= rows.size and priorities.size == rows.size
 
   column_count = widest.size - rows.size
   Solver {
     column_count,
     rows,
     widest,
+    priorities: List.filled(column_count, Priority.column) + priorities,
     simplex: Simplex.new(column_count, rows),
     blame: List.filled(widest.size, 0.0),
   }
@@ -123,17 +135,7 @@ fn Solver.branch(edit self, edit bounds: List<Bounds>) -> Finding {
   }
 
   variable = @variable_to_split() else return @rounded(bounds)
-  (whole, value) = (bounds[variable], @simplex.values[variable])
-  below = value.floor().to_int(whole.low, whole.high - 1) else return :unknown
-  lower = Limit { variable, is_upper: true, value: below }
-
-  // Most columns end up at 0, so raising one settles much more than lowering it.
-  split = if variable < @column_count or value - value.floor() > 0.5 {
-    lower.opposite()
-  } else {
-    lower
-  }
-
+  split = @gate_to_shut(bounds) else @half_to_try(variable, bounds[variable]) else return :unknown
   finding = @branch_within(edit bounds, split)
   :refuted(lesson) = finding else return finding
 
@@ -223,22 +225,54 @@ fn Solver.limits_to_blame(self, bounds: [Bounds], weights: [Int]) -> List<Limit>
   blamed.sorted_by(limit => -limit.variable)
 }
 
-// Returns a variable that isn't a whole number yet. One that's been blamed before is likely to be
-// near the trouble again. Splitting columns is the quick way to a solution, so the first try does
-// that, but splitting a sum rules out much more.
+// A variable that's been blamed before is likely to be near the trouble again.
+fn Solver.urgency(self, variable: Size) -> F64 {
+  @priorities[variable].weight * (@blame[variable] + 0.01)
+}
+
+// Splitting columns is the quick way to a solution, but splitting a sum rules out much more.
+fn Solver.may_split_sums(self) -> Bool { @patience > first_patience }
+
+// Returns a variable that isn't a whole number yet.
 fn Solver.variable_to_split(self) -> Size? {
   var best: Size? = none, best_score = 0.0
   for variable in @simplex.basis {
     value = @simplex.values[variable]
     fraction = (value - value.round()).abs()
     is_sum = variable >= @column_count
-    if fraction < 1e-5 or (is_sum and @patience == first_patience) { continue }
-    reach = if is_sum { 30.0 } else { 1.0 }
-    score = fraction * reach * (@blame[variable] + 0.01)
+    if fraction < tolerance or (is_sum and not @may_split_sums()) { continue }
+    score = fraction * @urgency(variable)
     if score > best_score { (best, best_score) = (variable, score) }
   }
 
   best
+}
+
+// Returns a limit that holds a gate at 0, where it happens to be. The lessons then name the gate,
+// in place of whatever else kept it there.
+fn Solver.gate_to_shut(self, bounds: [Bounds]) -> Limit? {
+  if not @may_split_sums() { return none }
+  var at_zero = List<Size>()
+  for variable in @column_count..bounds.size {
+    is_open = bounds[variable].low == 0 and bounds[variable].high > 0
+    if @priorities[variable] is :gate and is_open and @simplex.values[variable] < tolerance {
+      at_zero.push(variable)
+    }
+  }
+
+  Limit { variable: try at_zero.max_by(variable => @urgency(variable)), is_upper: true, value: 0 }
+}
+
+// Most columns end up at 0, so raising one settles much more than lowering it.
+fn Solver.half_to_try(self, variable: Size, whole: Bounds) -> Limit? {
+  value = @simplex.values[variable]
+  lower = Limit {
+    variable,
+    is_upper: true,
+    value: try value.floor().to_int(whole.low, whole.high - 1),
+  }
+
+  if variable < @column_count or value - value.floor() > 0.5 { lower.opposite() } else { lower }
 }
 
 fn Solver.rounded(self, bounds: [Bounds]) -> Finding {

@@ -16,13 +16,15 @@ fn has_solution(column_count: Size, rows: [List<Term>], bounds: [Bounds]) -> Boo
   false
 }
 
+fn some_priority(edit rng: random.Rng) -> Priority { Priority.all[rng.below(Priority.all.size)] }
+
 test "finds a solution just when there is one, as the bounds change" (seed: u32) {
   var rng = random.new(seed)
   column_count = rng.between(1, 5)
   rows = systems.some_rows(edit rng, column_count)
   widest = List.filled(column_count, Bounds { low: 0, high: 2 })
     + List.filled(rows.size, Bounds { low: -1, high: 5 })
-  var solver = Solver.new(rows, widest)
+  var solver = Solver.new(rows, widest, rows.map(_ => some_priority(edit rng)))
   for _ in 0..20 {
     bounds = systems.some_bounds(edit rng, column_count, rows.size)
     answer = solver.solve(bounds)
@@ -38,7 +40,11 @@ test "what it learns under some bounds never costs it a solution under others" (
   rows =
     List.filled_by(2, _ => List.filled_by(6, column => Term { column, factor: rng.between(2, 9) }))
   columns = List.filled(6, Bounds { low: 0, high: 2 })
-  var solver = Solver.new(rows, columns + List.filled(2, Bounds { low: 20, high: 40 }))
+  var solver = Solver.new(
+    rows,
+    columns + List.filled(2, Bounds { low: 20, high: 40 }),
+    rows.map(_ => some_priority(edit rng)),
+  )
   for _ in 0..20 {
     sums = List.filled_by(2, _ => rng.between(20, 40))
     var bounds = columns + sums.map(sum => Bounds { low: sum, high: sum })
@@ -61,7 +67,7 @@ test "what it learns under some bounds never costs it a solution under others" (
 test "doesn't go into the same dead ends when it's asked again" {
   // Eight twos can't make an odd number, but there's no row that shows it.
   bounds = List.filled(8, Bounds { low: 0, high: 1 }) + [Bounds { low: 7, high: 7 }]
-  var solver = Solver.new([List.filled_by(8, column => Term { column, factor: 2 })], bounds)
+  var solver = Solver.new([List.filled_by(8, column => Term { column, factor: 2 })], bounds, [:low])
   expect solver.solve(bounds, 1) is :unknown
   expect solver.solve(bounds) is :impossible
   expect solver.solve(bounds, 1) is :impossible and solver.dead_ends == 0
@@ -72,11 +78,12 @@ test "a row for the right sum shows at once that sixty twos can't make an odd nu
   bounds = List.filled(60, Bounds { low: 0, high: 1 })
     + [Bounds { low: 61, high: 61 }, Bounds { low: 0, high: 60 }]
 
-  var solver = Solver.new([twos, twos.map(term => Term { ..term, factor: 1 })], bounds)
+  var solver =
+    Solver.new([twos, twos.map(term => Term { ..term, factor: 1 })], bounds, [:low, :low])
   expect solver.solve(bounds) is :impossible
 }
 
 test "empty bounds have no solution" {
-  var solver = Solver.new([], [Bounds { low: 0, high: 1 }])
+  var solver = Solver.new([], [Bounds { low: 0, high: 1 }], [])
   expect solver.solve([Bounds { low: 1, high: 0 }]) is :impossible
 }

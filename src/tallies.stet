@@ -8,7 +8,7 @@ import ./demands
 import ./routes
 import ./rules
 import ./simplex { Bounds, Term }
-import ./solver { Solver, row_sum, weighted_sum }
+import ./solver { Priority, Solver, row_sum, weighted_sum }
 import ./theorems
 
 // Only this many of the shortest durations get a tally, since an act with no limits has very many.
@@ -18,7 +18,7 @@ const tallied_durations = 4
 const tries_alone = 15
 
 // It has a column for each choice, which is 1 if the pattern makes that choice, and otherwise 0.
-pub data Tally { terms: List<Term>, bounds: Bounds }
+pub data Tally { terms: List<Term>, bounds: Bounds, priority: Priority = :low }
 
 pub spec fn columns_for(open: [Choice], throws: [Throw]) -> [Int] {
   open.map(choice => if choice.is_made_by(throws) { 1 } else { 0 })
@@ -49,7 +49,7 @@ pub spec fn start_with_laps(act: Act, open: [Choice], tallies: [Tally]) -> Bool 
 
 pub fn solver_for(open: [Choice], tallies: [Tally]) -> Solver {
   widest = List.filled(open.size, Bounds { low: 0, high: 1 }) + tallies.map(each => each.bounds)
-  Solver.new(tallies.map(each => each.terms), widest)
+  Solver.new(tallies.map(each => each.terms), widest, tallies.map(each => each.priority))
 }
 
 // Returns about how many tallies the act may need, without making them.
@@ -190,7 +190,7 @@ pub fn revealing(act: Act, open: [Choice]) -> List<Tally> {
     durations.map(ticks => unbounded(act, open, choice => one_if(choice.duration(act) == ticks)))
   for juggler in 0..act.jugglers.size {
     sums = of_laps_and_durations(act, open, juggler, durations)
-    tallies.push(of_passes_by(act, open, juggler, sums))
+    tallies.push(Tally { ..of_passes_by(act, open, juggler, sums), priority: :gate })
     tallies.append(sums)
   }
 
@@ -268,7 +268,10 @@ fn of_laps_and_durations(act: Act, open: [Choice], juggler: Size, durations: [In
     open,
     choice => one_if(choice.catcher(act) == juggler) * choice.route.fewest_laps,
   )
-  var tallies: List<Tally> = [thrown, caught]
+  var tallies: List<Tally> = [
+    Tally { ..thrown, priority: :high },
+    Tally { ..caught, priority: :high },
+  ]
   for ticks in durations {
     tallies.push(
       unbounded(
