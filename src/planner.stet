@@ -9,10 +9,13 @@ import ./demands
 import ./rules
 import ./simplex { Bounds }
 import ./solver { Solver }
-import ./tallies { Tally, columns_for, solver_for }
+import ./tallies { Tally, columns_for }
 
 // The solver keeps a float for each pair of rows, so this many take 200 MB.
 const max_rows = 5_000
+
+// In a longer pattern, looking at each juggler alone costs more than it saves.
+const longest_studied = 16
 
 pub type Planner {
   pub readonly act: Act,
@@ -35,6 +38,11 @@ pub fn Planner.of(act: Act) -> Planner? {
   Planner { act, solver: solver_for(open, rows), choices: open, tallies: rows }
 }
 
+fn solver_for(open: [Choice], rows: [Tally]) -> Solver {
+  widest = List.filled(open.size, Bounds { low: 0, high: 1 }) + rows.map(each => each.bounds)
+  Solver.new(rows.map(each => each.terms), widest, rows.map(each => each.priority))
+}
+
 // Says whether a wanted completion begins with the path. Returns none if it can't tell.
 pub fn Planner.can_finish(edit self, path: [Throw]) -> Bool? {
   claim @act == old @act
@@ -43,10 +51,16 @@ pub fn Planner.can_finish(edit self, path: [Throw]) -> Bool? {
   }
 
   loop {
-    answer = @solver.solve(@bounds_after(path), if @is_revealing { none } else { 1 })
-    if answer is :unknown and not @is_revealing {
-      @reveal_more()
-      continue
+    bounds = @bounds_after(path)
+    var answer = @solver.solve(bounds, most_tries: 1)
+    if answer is :unknown {
+      if not @is_revealing {
+        @reveal_more()
+        continue
+      }
+
+      @study_jugglers(bounds)
+      answer = @solver.solve(bounds)
     }
 
     columns = match answer {
@@ -76,6 +90,19 @@ fn Planner.reveal_more(edit self) {
   @tallies.append(tallies.revealing(@act, @choices))
   @solver = solver_for(@choices, @tallies)
   @is_revealing = true
+}
+
+// A juggler's own lines may allow only some numbers of clubs without a pass, or none. That's quick
+// to see with nobody else there, but in the troupe it's found again for each way that they can
+// throw.
+fn Planner.study_jugglers(edit self, bounds: [Bounds]) {
+  claim @act == old @act
+
+  if @act.period > longest_studied { return }
+  rows = List.filled_by(@tallies.size, row => Size(row))
+  for juggler in 0..@act.jugglers.size {
+    @solver.study(bounds, rows.filter(row => @tallies[row].juggler == juggler))
+  }
 }
 
 // The path rules out the other choices in its slots, and says how many laps its own ones take.

@@ -23,7 +23,8 @@ fn is_wanted(act: Act, throws: [Throw]) -> Bool {
 test "knows exactly which paths lead to a wanted completion" (seed: u32, drawn: u32) {
   act = model.with_any_demands(each(model.small_act(seed), model.open_act(seed)), drawn)
   var planner = Planner.of(act) else return
-  if each(false, true) { planner.reveal_more() }  // An act this small seldom needs to.
+  is_hard = each(false, true)  // An act this small seldom is, so this treats it as one.
+  if is_hard { planner.reveal_more() }
   found = completions(act)
   wanted = found.filter(throws => is_wanted(act, throws))
   expect planner.can_finish([]) == not wanted.is_empty()
@@ -32,9 +33,28 @@ test "knows exactly which paths lead to a wanted completion" (seed: u32, drawn: 
   for throws in rng.sample(found, min(found.size, 10)) {
     for size in 1..=throws.size {
       path = throws[..size]
+      if is_hard {
+        planner.study_jugglers(planner.bounds_after(path[..size - 1]))
+      }
+
       expect planner.can_finish(path) == wanted.any(other => other[..size] == path)
     }
   }
+}
+
+test "after a look at a juggler alone, it knows at once whether they can do without passing" {
+  threes = each(0..=7)
+  lines = "selfs 2..4;passes 3..4;throws ? ? ? ? ? ? ?"
+  text = "clubs 9;juggler A;{lines};want {threes} selfs of 3;juggler B;{lines};juggler C;{lines}"
+  var planner = Planner.of(sheet.parse(text.replace(";", "\n"))) else panic("no planner")
+  planner.reveal_more()
+  var bounds = planner.bounds_after([])
+  planner.study_jugglers(bounds)
+  passes = planner.tallies.find_where(each => each.priority is :gate) else panic("no gate")
+  bounds[planner.choices.size + passes].high = 0
+
+  // Alone, the 2s and the 4s come in pairs.
+  expect (planner.solver.solve(bounds, most_tries: 1) is :impossible) == (threes is 2 | 4 | 6)
 }
 
 test "leaves alone an act with no demands, or with more than it has room for" {

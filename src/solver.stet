@@ -25,6 +25,10 @@ type Finding = solved(columns: List<Int>) | refuted(lesson: List<Limit>) | unkno
 const first_patience = 5
 const tolerance = 1e-5  // A value that's this near a whole number is taken for it.
 
+// Studying a part only saves time, so it mustn't take long.
+const steps_of_study = 4
+const tries_of_study = 10
+
 // Every branch looks through the lessons, so only the shorter ones are kept.
 const max_lessons = 2_000
 const max_lesson_size = 500
@@ -92,19 +96,70 @@ pub fn Solver.solve(edit self, take bounds: List<Bounds>, most_tries: Int? = non
 
   if bounds.any(each => each.low > each.high) { return :impossible }
 
-  // A poor first split can double all the work below it, so a long search starts over, with more
-  // patience and with what it has learned.
-  @patience = first_patience
-  var tries = 0
-  while tries != most_tries {
-    tries += 1
-    @dead_ends = 0
-    match @branch(edit bounds) {
-      :solved(columns) => return :solved(columns)
-      :refuted(_) => return :impossible
-      :unknown => if @dead_ends <= @patience { break }
+  match @search(edit bounds, most_tries) {
+    :solved(columns) => :solved(columns)
+    :refuted(_) => :impossible
+    :unknown => :unknown
+  }
+}
+
+// Learns how low and how high a part's first sum of high priority can be while its gate is shut.
+// That takes a few steps with only the part's rows, and the lessons then say nothing about the
+// rest.
+pub fn Solver.study(edit self, bounds: [Bounds], own_rows: [Size]) {
+  variables = List.filled_by(@column_count, column => Size(column))
+    + own_rows.map(row => Size(@column_count + row))
+  var alone = Solver.new(
+    own_rows.map(row => @rows[row]),
+    variables.map(variable => @widest[variable]),
+    own_rows.map(row => @priorities[@column_count + row]),
+  )
+
+  var shut = variables.map(variable => bounds[variable])
+  (some(gate), some(sum)) = (alone.priorities.find(:gate), alone.priorities.find(:high)) else return
+  if not is_ajar(shut[gate]) { return }
+  shut[gate].high = 0
+  for is_upper in [false, true] {
+    found = alone.end_of_range(shut, sum, is_upper) else continue
+    lesson = found.map(limit => Limit { ..limit, variable: variables[limit.variable] })
+    if not @lessons.has(lesson) { @learn(lesson) }
+  }
+}
+
+// Limits the variable to less, or to more, than each solution has, until there's a lesson.
+fn Solver.end_of_range(
+  edit self,
+  take bounds: List<Bounds>,
+  variable: Size,
+  is_upper: Bool,
+) -> List<Limit>? {
+  for _ in 0..steps_of_study {
+    match @search(edit bounds, tries_of_study) {
+      :solved(_) => {}
+      :refuted(lesson) => return lesson
+      :unknown => break
     }
 
+    whole = bounds[variable]
+    value = try @simplex.values[variable].round().to_int(whole.low, whole.high)
+    bounds[variable] = Limit { variable, is_upper: not is_upper, value }.opposite().narrow(whole)
+    if bounds[variable].low > bounds[variable].high { break }
+  }
+
+  none
+}
+
+// A poor first split can double all the work below it, so a long search starts over, with more
+// patience and with what it has learned.
+fn Solver.search(edit self, edit bounds: List<Bounds>, most_tries: Int?) -> Finding {
+  @patience = first_patience
+  var tries = 0
+  loop {
+    @dead_ends = 0
+    finding = @branch(edit bounds)
+    tries += 1
+    if finding is not :unknown or tries == most_tries { return finding }
+    if @dead_ends <= @patience { break }
     @patience += @patience / 5
     for edit each in @blame { each /= 2.0 }
   }
@@ -254,14 +309,18 @@ fn Solver.gate_to_shut(self, bounds: [Bounds]) -> Limit? {
   if not @may_split_sums() { return none }
   var at_zero = List<Size>()
   for variable in @column_count..bounds.size {
-    is_open = bounds[variable].low == 0 and bounds[variable].high > 0
-    if @priorities[variable] is :gate and is_open and @simplex.values[variable] < tolerance {
+    if @priorities[variable] is :gate
+        and is_ajar(bounds[variable])
+        and @simplex.values[variable] < tolerance {
       at_zero.push(variable)
     }
   }
 
   Limit { variable: try at_zero.max_by(variable => @urgency(variable)), is_upper: true, value: 0 }
 }
+
+// Says whether a gate could be either shut or open.
+fn is_ajar(bounds: Bounds) -> Bool { bounds.low == 0 and bounds.high > 0 }
 
 // Most columns end up at 0, so raising one settles much more than lowering it.
 fn Solver.half_to_try(self, variable: Size, whole: Bounds) -> Limit? {

@@ -8,17 +8,19 @@ import ./demands
 import ./routes
 import ./rules
 import ./simplex { Bounds, Term }
-import ./solver { Priority, Solver, row_sum, weighted_sum }
+import ./solver { Priority, row_sum, weighted_sum }
 import ./theorems
 
 // Only this many of the shortest durations get a tally, since an act with no limits has very many.
 const tallied_durations = 4
 
-// Asking whether a juggler could do without passes only saves time, so it mustn't take long.
-const tries_alone = 15
-
 // It has a column for each choice, which is 1 if the pattern makes that choice, and otherwise 0.
-pub data Tally { terms: List<Term>, bounds: Bounds, priority: Priority = :low }
+pub data Tally {
+  terms: List<Term>,
+  bounds: Bounds,
+  priority: Priority = :low,
+  juggler: Size? = none,  // whose throws or catches it counts, if only one's
+}
 
 pub spec fn columns_for(open: [Choice], throws: [Throw]) -> [Int] {
   open.map(choice => if choice.is_made_by(throws) { 1 } else { 0 })
@@ -45,11 +47,6 @@ pub spec fn start_with_laps(act: Act, open: [Choice], tallies: [Tally]) -> Bool 
     and tallies[1].has_factors(open.map(choice => Int(choice.route.most_laps)))
     and tallies[0].bounds.high == act.clubs
     and tallies[1].bounds.low == act.clubs
-}
-
-pub fn solver_for(open: [Choice], tallies: [Tally]) -> Solver {
-  widest = List.filled(open.size, Bounds { low: 0, high: 1 }) + tallies.map(each => each.bounds)
-  Solver.new(tallies.map(each => each.terms), widest, tallies.map(each => each.priority))
 }
 
 // Returns about how many tallies the act may need, without making them.
@@ -141,7 +138,7 @@ fn of_throws_from(act: Act, open: [Choice], slot: Size) -> Tally {
 
   factors = open.map(choice => one_if(choice.slot == slot))
   proof slot_throws_once(act, open, factors, slot)
-  tally(act, open, factors, 1, 1)
+  Tally { ..tally(act, open, factors, 1, 1), juggler: act.juggler_of(slot) }
 }
 
 fn of_landings_on(act: Act, open: [Choice], slot: Size) -> Tally {
@@ -150,7 +147,7 @@ fn of_landings_on(act: Act, open: [Choice], slot: Size) -> Tally {
 
   factors = open.map(choice => one_if(choice.route.landing == slot))
   proof slot_is_landed_on_once(act, open, factors, slot)
-  tally(act, open, factors, 1, 1)
+  Tally { ..tally(act, open, factors, 1, 1), juggler: act.juggler_of(slot) }
 }
 
 fn of_want(act: Act, open: [Choice], want: Want) -> Tally {
@@ -161,7 +158,7 @@ fn of_want(act: Act, open: [Choice], want: Want) -> Tally {
   factors =
     open.map(choice => one_if(demands.counts(act, want, choice.slot, choice.shortest_throw())))
   proof want_is_met(act, open, factors, want)
-  tally(act, open, factors, want.fewest, want.most)
+  Tally { ..tally(act, open, factors, want.fewest, want.most), juggler: want.juggler }
 }
 
 // For `together`, some pass has to go from the one side to the other.
@@ -189,69 +186,29 @@ pub fn revealing(act: Act, open: [Choice]) -> List<Tally> {
   var tallies =
     durations.map(ticks => unbounded(act, open, choice => one_if(choice.duration(act) == ticks)))
   for juggler in 0..act.jugglers.size {
-    sums = of_laps_and_durations(act, open, juggler, durations)
-    tallies.push(Tally { ..of_passes_by(act, open, juggler, sums), priority: :gate })
-    tallies.append(sums)
-  }
-
-  tallies
-}
-
-// The sums are the juggler's other revealing tallies.
-fn of_passes_by(act: Act, open: [Choice], juggler: Size, sums: [Tally]) -> Tally {
-  proved require choices.are_for(act, open) and juggler < act.jugglers.size
-  proved require every each in sums { each.is_sound(act, open) }
-  claim result.is_sound(act, open)
-
-  passes = unbounded(
-    act,
-    open,
-    choice => one_if(choice.thrower(act) == juggler and choice.catcher(act) != juggler),
-  )
-  if act.jugglers.size == 1 { return passes }
-
-  // Left to the wider splits, `together` would be met by half a pass from each juggler.
-  if act.demands.any(demand => demand.goal is :together) {
-    return of_crossings(act, open, List.filled_by(act.jugglers.size, other => other == juggler))
-  }
-
-  // A juggler's own lines may be impossible without a pass. That's quick to see with nobody else
-  // there, but in the whole troupe it would be found again for each way that the others can throw.
-  above_zero_if_needed(act, open, passes, of_one_juggler(act, open, juggler) + sums)
-}
-
-// Returns those of the tallies in `all` that are about this juggler.
-fn of_one_juggler(act: Act, open: [Choice], juggler: Size) -> List<Tally> {
-  proved require choices.are_for(act, open)
-  claim every each in result { each.is_sound(act, open) }
-
-  var tallies = List<Tally>()
-  for slot in 0..act.slot_count() {
-    if act.juggler_of(slot) != juggler { continue }
-    tallies.push(of_throws_from(act, open, slot))
-    tallies.push(of_landings_on(act, open, slot))
-  }
-
-  for demand in act.demands {
-    invariant every each in tallies { each.is_sound(act, open) }
-
-    if demand.goal is :want(want) and want.juggler == juggler {
-      tallies.push(of_want(act, open, want))
+    tallies.push(Tally { ..of_passes_by(act, open, juggler), priority: :gate, juggler })
+    for each in of_laps_and_durations(act, open, juggler, durations) {
+      tallies.push(Tally { ..each, juggler })
     }
   }
 
   tallies
 }
 
-// Raises the tally's low bound to 1, if the others can't be kept with less.
-fn above_zero_if_needed(act: Act, open: [Choice], wide: Tally, others: [Tally]) -> Tally {
-  proved require wide.is_sound(act, open) and every each in others { each.is_sound(act, open) }
+fn of_passes_by(act: Act, open: [Choice], juggler: Size) -> Tally {
+  proved require choices.are_for(act, open) and juggler < act.jugglers.size
   claim result.is_sound(act, open)
 
-  trial = others + [Tally { ..wide, bounds: Bounds { ..wide.bounds, high: 0 } }]
-  var alone = solver_for(open, trial)
-  if alone.solve(alone.widest, tries_alone) is not :impossible { return wide }
-  Tally { ..wide, bounds: Bounds { ..wide.bounds, low: 1 } }
+  // Left to the wider splits, `together` would be met by half a pass from each juggler.
+  if act.jugglers.size > 1 and act.demands.any(demand => demand.goal is :together) {
+    return of_crossings(act, open, List.filled_by(act.jugglers.size, other => other == juggler))
+  }
+
+  unbounded(
+    act,
+    open,
+    choice => one_if(choice.thrower(act) == juggler and choice.catcher(act) != juggler),
+  )
 }
 
 // The laps that a juggler catches are the clubs that they start with.
