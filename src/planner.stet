@@ -93,8 +93,7 @@ fn Planner.reveal_more(edit self) {
 }
 
 // A juggler's own lines may allow only some numbers of clubs without a pass, or none. That's quick
-// to see with nobody else there, but in the troupe it's found again for each way that they can
-// throw.
+// to see alone, but in the troupe it would be found again for each way that the others can throw.
 fn Planner.study_jugglers(edit self, bounds: [Bounds]) {
   claim @act == old @act
 

@@ -45,6 +45,8 @@ pub type Solver {
   patience: Int = 0,   // how many dead ends this try may meet
   dead_ends: Int = 0,  // how many it has met
 }
+  claim @widest.size == @column_count + @rows.size
+  claim every lesson in @lessons { is_lesson(@rows, @widest, lesson) }
 
 pub spec fn row_sum(terms: [Term], columns: [Int]) -> Int {
   terms.sum(term => term.factor * (columns.get(term.column) else 0))
@@ -60,6 +62,28 @@ pub spec fn is_solution(rows: [List<Term>], bounds: [Bounds], columns: [Int]) ->
   bounds.size == columns.size + rows.size
     and are_within(bounds, columns)
     and every row, terms in rows { holds(bounds[columns.size + row], row_sum(terms, columns)) }
+}
+
+spec fn values_of(rows: [List<Term>], columns: [Int]) -> [Int] {
+  columns + rows.map(terms => row_sum(terms, columns))
+}
+
+spec fn is_lesson(rows: [List<Term>], widest: [Bounds], limits: [Limit]) -> Bool {
+  every columns: List<Int> {
+    if is_solution(rows, widest, columns) {
+      not lessons.all_allow(limits, values_of(rows, columns))
+    }
+  }
+}
+
+spec fn Solver.has_problem_of(self, other: Solver) -> Bool {
+  @column_count == other.column_count and @rows == other.rows and @widest == other.widest
+}
+
+spec fn Solver.is_right(self, finding: Finding, bounds: [Bounds]) -> Bool {
+  if finding is :refuted(lesson) {
+    is_lesson(@rows, @widest, lesson) and lessons.all_follow(lesson, bounds)
+  }
 }
 
 // The same as a row's sum, with a factor for every column.
@@ -103,10 +127,12 @@ pub fn Solver.solve(edit self, take bounds: List<Bounds>, most_tries: Int? = non
   }
 }
 
-// Learns how low and how high a part's first sum of high priority can be while its gate is shut.
-// That takes a few steps with only the part's rows, and the lessons then say nothing about the
-// rest.
+// Takes some of the rows, with a gate and a sum of high priority among them, and learns how low and
+// how high that sum can be while the gate is shut. With only those rows it takes a few steps, and
+// the lessons don't depend on the rest.
 pub fn Solver.study(edit self, bounds: [Bounds], own_rows: [Size]) {
+  claim @column_count == old @column_count and @rows == old @rows
+
   variables = List.filled_by(@column_count, column => Size(column))
     + own_rows.map(row => Size(@column_count + row))
   var alone = Solver.new(
@@ -133,6 +159,9 @@ fn Solver.end_of_range(
   variable: Size,
   is_upper: Bool,
 ) -> List<Limit>? {
+  claim @has_problem_of(old self)
+  claim if result is some(lesson) { is_lesson(@rows, @widest, lesson) }
+
   for _ in 0..steps_of_study {
     match @search(edit bounds, tries_of_study) {
       :solved(_) => {}
@@ -152,6 +181,9 @@ fn Solver.end_of_range(
 // A poor first split can double all the work below it, so a long search starts over, with more
 // patience and with what it has learned.
 fn Solver.search(edit self, edit bounds: List<Bounds>, most_tries: Int?) -> Finding {
+  claim @has_problem_of(old self) and bounds == old bounds
+  claim @is_right(result, bounds)
+
   @patience = first_patience
   var tries = 0
   loop {
@@ -170,6 +202,9 @@ fn Solver.search(edit self, edit bounds: List<Bounds>, most_tries: Int?) -> Find
 }
 
 fn Solver.branch(edit self, edit bounds: List<Bounds>) -> Finding {
+  claim @has_problem_of(old self) and bounds == old bounds
+  claim @is_right(result, bounds)
+
   if lessons.closest(@lessons, bounds) is some(lesson) {
     last = lesson.first_where(limit => not limit.is_kept_by(bounds)) else return :refuted(lesson)
     return @branch_beyond(edit bounds, last, lesson, false)
@@ -200,6 +235,9 @@ fn Solver.branch(edit self, edit bounds: List<Bounds>) -> Finding {
 }
 
 fn Solver.branch_within(edit self, edit bounds: List<Bounds>, split: Limit) -> Finding {
+  claim @has_problem_of(old self) and bounds == old bounds
+  claim @is_right(result, bounds.with_item_at(split.variable, split.narrow(bounds[split.variable])))
+
   whole = bounds[split.variable]
   bounds[split.variable] = split.narrow(whole)
   finding = @branch(edit bounds)
@@ -215,6 +253,11 @@ fn Solver.branch_beyond(
   lesson: [Limit],
   is_new: Bool,
 ) -> Finding {
+  proved require is_lesson(@rows, @widest, lesson)
+  proved require every limit in lesson { limit.follows_from(bounds) or split.implies(limit) }
+  claim @has_problem_of(old self) and bounds == old bounds
+  claim @is_right(result, bounds)
+
   rest = split.opposite()
   finding = @branch_within(edit bounds, rest)
   :refuted(other) = finding else return finding
@@ -225,6 +268,9 @@ fn Solver.branch_beyond(
 }
 
 fn Solver.learn(edit self, lesson: [Limit]) {
+  proved require is_lesson(@rows, @widest, lesson)
+  claim @has_problem_of(old self)
+
   for limit in lesson { @blame[limit.variable] += 1.0 }
 
   if lesson.size > max_lesson_size { return }
@@ -238,9 +284,20 @@ fn Solver.learn(edit self, lesson: [Limit]) {
 
 // Returns none if the weights don't refute the bounds after all.
 fn Solver.lesson_from(self, bounds: [Bounds], weights: [Int]) -> List<Limit>? {
+  claim if result is some(lesson) {
+    is_lesson(@rows, @widest, lesson) and lessons.all_follow(lesson, bounds)
+  }
+
   lesson = @limits_to_blame(bounds, weights)
   var narrowed = copy @widest
-  for limit in lesson {
+  for done, limit in lesson {
+    invariant narrowed.size == @widest.size and every columns: List<Int> {
+      if is_solution(@rows, @widest, columns)
+          and lessons.all_allow(lesson[..done], values_of(@rows, columns)) {
+        is_solution(@rows, narrowed, columns)
+      }
+    }
+
     narrowed[limit.variable] = limit.narrow(narrowed[limit.variable])
   }
 
@@ -250,6 +307,8 @@ fn Solver.lesson_from(self, bounds: [Bounds], weights: [Int]) -> List<Limit>? {
 // The rows, each times its weight, less their sums, add up to 0. The bounds keep that total below
 // 0, so this widens those that matter least, for as long as it stays there, and returns the rest.
 fn Solver.limits_to_blame(self, bounds: [Bounds], weights: [Int]) -> List<Limit> {
+  claim lessons.all_follow(result, bounds)
+
   var factors = List.filled(@column_count, 0)
   for row, terms in @rows {
     if weights[row] != 0 { add_row(edit factors, terms, weights[row]) }
@@ -258,6 +317,8 @@ fn Solver.limits_to_blame(self, bounds: [Bounds], weights: [Int]) -> List<Limit>
   factors.append(weights.map(weight => -weight))
   var narrowed = List<(i128, Limit)>()
   for variable, factor in factors {
+    invariant every entry in narrowed { entry.1.follows_from(bounds) }
+
     is_upper = factor > 0
     (each, widest) = (bounds[variable], @widest[variable])
     (value, room) = if is_upper {
@@ -274,6 +335,8 @@ fn Solver.limits_to_blame(self, bounds: [Bounds], weights: [Int]) -> List<Limit>
   narrowed.sort_by(((rise, _)) => rise)
   var total = greatest_sum(factors, bounds), blamed = List<Limit>()
   for (rise, limit) in narrowed {
+    invariant lessons.all_follow(blamed, bounds)
+
     if total + rise < 0 { total += rise } else { blamed.push(limit) }
   }
 
