@@ -113,6 +113,7 @@ fn between(act: Act, slot: Size, landing: Size) -> Route? {
     }
   }
 
+  // Rounding each end inward to whole laps loses no throw.
   proof whole_laps((span.low else 0) - gap, act.lap_ticks())
   proof whole_laps((span.high else 0) - gap, act.lap_ticks())
   if fewest_laps > most_laps { return none }

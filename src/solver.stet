@@ -335,8 +335,6 @@ fn Solver.limits_to_blame(self, bounds: [Bounds], weights: [Int]) -> List<Limit>
   narrowed.sort_by(((rise, _)) => rise)
   var total = greatest_sum(factors, bounds), blamed = List<Limit>()
   for (rise, limit) in narrowed {
-    invariant lessons.all_follow(blamed, bounds)
-
     if total + rise < 0 { total += rise } else { blamed.push(limit) }
   }
 

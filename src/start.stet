@@ -17,6 +17,7 @@ pub fn clubs(act: Act, throws: [Throw]) -> List<StartingClub> {
 
   var held = List<StartingClub>()
   for done, throw in throws {
+    // Each throw so far has left its landing a club for every round until it first arrives.
     invariant if rules.are_allowed(act, throws) {
       every slot in 0..rules.slot_count(act) {
         every round: Size {

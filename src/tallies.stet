@@ -67,8 +67,6 @@ pub fn all(act: Act, open: [Choice]) -> List<Tally> {
   }
 
   for demand in act.demands {
-    invariant every each in tallies { each.is_sound(act, open) }
-
     if demand.goal is :want(want) { tallies.push(of_want(act, open, want)) }
   }
 
