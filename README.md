@@ -126,18 +126,31 @@ told why, as usual.
 ### What's still slow
 
 Six jugglers with six blanks each, `selfs 2..4`, `passes 3..4`, `want 3 passes` and `together` are
-answered in under a tenth of a second, and so is a refusal. Of 16,000 drawn sheets for up to six
-jugglers, all but three took under a second. With `want` or `together`, these take longer:
+answered in under a tenth of a second, and so is a refusal. Feeds are quick too, wherever the
+feeders are on the sheet. Of 61,000 drawn feeds with one or two feeders, up to six jugglers and up
+to seven beats, the slowest took 1.2 seconds.
 
-- Long patterns and large troupes. Six jugglers take under a second with 30 blanks each, 4 seconds
-  with 50, and over a minute with 100. Twenty take 2 seconds with 10 blanks each, and minutes or
-  longer with 100, however little is wanted. That takes up to about 250 MB.
+Some sheets will always be hard, and may take many minutes or longer. The search has no time limit,
+and prints nothing until it has a completion or a reason. With `want` or `together`, these are slow:
+
+- Exact counts that can only just be met, or just not, for a reason such as odd and even. It's most
+  likely when everyone may pass to everyone, and all have the same two or three `want` lines. With
+  six jugglers who all have the same lines:
+
+  | Clubs | Each juggler's lines | `together` | Time |
+  |-|-|-|-|
+  | 19 | `selfs 2..4`, `passes 3..4`, seven blanks, `want 3 throws of 4`, `want 0 catches of 4` | yes | 2.5 seconds |
+  | 18 | `selfs 2..4`, `passes 3..4`, eight blanks, `want 4.. throws of 4`, `want 1 catch of 4` | yes | 24 seconds |
+  | 19 | `max 5`, `throws ? ?p ? ? ? ?`, `want 4 throws of 3`, `want 1 pass` | no | no answer after 7 minutes |
+
+- Now and then, a larger feed with exact counts. Of 1,500 with seven or eight jugglers and seven to
+  ten beats, five took over 2 seconds, and one of those had no answer after 20.
+- Long patterns and large troupes. Six jugglers who pass half their throws take under a second with
+  30 blanks each, 2 seconds with 50, and 35 with 100. Twenty take a second with 10 blanks each, and
+  minutes or longer with 100, however little is wanted. That takes up to about 250 MB.
 - Over about 2,400 throws, or fewer if there are hundreds of jugglers or thousands of `want` lines.
   The completions are then only sifted, one by one, so unless an early one fits, it may never
   finish.
-- A rare sheet whose exact counts can only just be met, or just not, for a reason such as odd and
-  even. Six jugglers with 19 clubs, seven blanks each, `want 3 throws of 4`,
-  `want 0 catches of 4` and `together` take 3 seconds. Others may take much longer.
 - A thousand clubs or more with no `max`, which can take minutes or longer.
 - `--all`, if there are very many completions. It lists about 20,000 a second for four jugglers.
 
@@ -209,7 +222,7 @@ These are only tested:
 - That the command finishes, and doesn't crash. The proofs say nothing about a run that doesn't.
   Overflows and indexes that the compiler can't rule out are checked as it runs. The search is tried
   on generated acts of 12 to 60 slots that are known to have a completion.
-- Speed. Even a small sheet with `together` can take minutes, as REVIEWS.md shows.
+- Speed. Several hundred feeds are timed, and [some sheets are still slow](#whats-still-slow).
   Without `want` or `together`, twenty jugglers with `max 5` and 100 blanks each take under a
   second. Time grows with at least the square of the number of slots, and so does memory if there
   are no limits: 1,000 such blanks take 4 seconds and 200 MB. The search backtracks, and remembers
@@ -223,5 +236,6 @@ slow or stop the command, but couldn't make it skip a completion.
 The rules are stated in src/rules.stet. src/routes.stet solves the landing congruences,
 src/search.stet picks the throws, and src/lookahead.stet steers it away from dead ends.
 src/planner.stet does that for `want` and `together`, by giving the bounds in src/tallies.stet to
-src/solver.stet. src/rotations.stet finds a pattern's other starts. The lemmas are in
-src/theorems.stet and src/proofs/.
+src/solver.stet, which keeps what it learns from its dead ends as in src/lessons.stet.
+src/rotations.stet finds a pattern's other starts. The lemmas are in src/theorems.stet and
+src/proofs/.
