@@ -245,7 +245,8 @@ fn Solver.branch_within(edit self, edit bounds: List<Bounds>, split: Limit) -> F
   finding
 }
 
-// Tries the other half of a split, when the lesson refutes the half that's within it.
+// Tries the other half of a split, when the lesson refutes the half that's within it. Unless the
+// split is new, a known lesson forced it, and the joined one is too easily found again to keep.
 fn Solver.branch_beyond(
   edit self,
   edit bounds: List<Bounds>,
