@@ -77,7 +77,8 @@ are written as `3`, `3.5`, `10/3` or `3+1/3`.
 
 An empty hand isn't a throw, so you can fix a `0` whatever that juggler's limits are. It can't be
 passed, and it allows nothing more in the blanks. A blank may be an empty hand only if the juggler's
-`selfs` starts at 0. So `selfs 0` allows empty hands. For passes only, write each blank as `?p`.
+`selfs` starts at 0. So `selfs 0` allows empty hands, and `selfs ..4` doesn't. For passes only, write
+each blank as `?p`.
 
 ## How much passing
 
