@@ -1,5 +1,5 @@
 import ./model
-import ./sheet
+import ./shorthand { act_of }
 
 fn throws_of(route: Route) -> List<Throw> {
   List.filled_by(route.most_laps + 1 - route.fewest_laps, extra => Throw {
@@ -9,7 +9,7 @@ fn throws_of(route: Route) -> List<Throw> {
 }
 
 test "a route is cut where a `want` starts and stops counting, and after an empty hand" {
-  act = sheet.parse("clubs 9\njuggler A\nselfs 0..\nthrows ?\nwant 1 self of 3..4\nwant 1 throw")
+  act = act_of("clubs 9;juggler A;selfs 0..;throws ?;want 1 self of 3..4;want 1 throw")
   expect all(act).map(choice => (choice.route.fewest_laps, choice.route.most_laps))
     == [(0, 0), (1, 2), (3, 4), (5, 9)]
 }

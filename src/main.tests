@@ -3,6 +3,7 @@ import server/scenarios { CommandResult, run_command, start_command }
 import ./model { Toss }
 import ./paper
 import ./performers
+import ./shorthand { alike, narrow, sheet_text, troupe }
 
 const seven_clubs = """
   clubs 7
@@ -73,9 +74,7 @@ test "prints as many completions as were asked for, and says if there are more" 
 }
 
 // Takes a sheet with `;` between its lines.
-fn all_patterns(text: Str) -> Text {
-  run_command("--all --brief", input: text.replace(";", "\n")).stdout
-}
+fn all_patterns(text: Str) -> Text { run_command("--all --brief", input: sheet_text(text)).stdout }
 
 test "a feeder's fixed passes go to the jugglers that the coach named" with scenarios {
   text = "clubs 9;juggler Ann;throws 3>Cy 3>Ben;juggler Ben;throws 3 ?p;juggler Cy;throws 3p 3"
@@ -633,41 +632,7 @@ test "a refusal names the first line that leaves no completion" with scenarios {
 }
 
 test "six jugglers who each want three passes get their first completion" with scenarios {
-  text = """
-    clubs 20
-    together
-    juggler Ann
-      selfs 2..4
-      passes 3..4
-      throws ? ? ? ? ? ?
-      want 3 passes
-    juggler Ben
-      selfs 2..4
-      passes 3..4
-      throws ? ? ? ? ? ?
-      want 3 passes
-    juggler Cy
-      selfs 2..4
-      passes 3..4
-      throws ? ? ? ? ? ?
-      want 3 passes
-    juggler Di
-      selfs 2..4
-      passes 3..4
-      throws ? ? ? ? ? ?
-      want 3 passes
-    juggler Ed
-      selfs 2..4
-      passes 3..4
-      throws ? ? ? ? ? ?
-      want 3 passes
-    juggler Flo
-      selfs 2..4
-      passes 3..4
-      throws ? ? ? ? ? ?
-      want 3 passes
-    """
-
+  text = sheet_text(troupe("clubs 20;together", alike(6, 6, "{narrow};want 3 passes")))
   expected = """
     Completion 1
       Ann  3  3  3  3>Ben  3>Cy   3>Cy
@@ -686,15 +651,6 @@ test "six jugglers who each want three passes get their first completion" with s
   })
 }
 
-// Takes what's below each juggler's name, with `;` between the lines.
-fn troupe(heading: Str, parts: [Text]) -> Text {
-  names = ["Ann", "Ben", "Cy", "Di", "Ed", "Flo"]
-  var text = "{heading};"
-  for index, lines in parts { text.add("juggler {names[index]};{lines};") }
-
-  text.replace(";", "\n")
-}
-
 // Returns the parts of a feed, in which everyone but Ann passes only to her.
 fn feed(size: Size, limits: Str, anns_lines: Str, lines: Str) -> List<Text> {
   ["{limits};{anns_lines}"] + List.filled(size - 1, "{limits};partners Ann;{lines}")
@@ -705,10 +661,8 @@ fn feed_by_two(limits: Str, lines: Str) -> List<Text> {
     + List.filled(4, "{limits};partners Ann Ben;{lines}")
 }
 
-const narrow = "selfs 2..4;passes 3..4"
-
 fn expect_blame(text: Str, line: Int) {
-  expect run_command("", input: text) == refusal(
+  expect run_command("", input: sheet_text(text)) == refusal(
     1,
     "no completion: line {line} can't be met along with the `want` and `together` lines above it",
   )
@@ -746,7 +700,7 @@ test "completes a feed with `together`" with scenarios {
     """
 
   with_tool(() => {
-    expect run_command("--brief", input: troupe("clubs 18;together", parts))
+    expect run_command("--brief", input: sheet_text(troupe("clubs 18;together", parts)))
       == CommandResult { stdout: expected }
   })
 }
@@ -792,8 +746,10 @@ test "completes a feed that wants some selfs of one duration" with scenarios {
     """
 
   with_tool(() => {
-    expect run_command("--brief", input: troupe("clubs 20", feed(6, "max 5", lines, lines)))
-      == CommandResult { stdout: expected }
+    expect run_command(
+      "--brief",
+      input: sheet_text(troupe("clubs 20", feed(6, "max 5", lines, lines))),
+    ) == CommandResult { stdout: expected }
   })
 }
 
@@ -840,9 +796,9 @@ test "`--distinct` changes no refusal" with scenarios {
       ("clubs 6;juggler Ann;max 4;throws ? ?;want 3 passes;juggler Ben;max 4;throws ? ?", 1),
       ("clubs 3;clubs 4", 2),
     ] {
-      result = run_command("--distinct", input: text.replace(";", "\n"))
+      result = run_command("--distinct", input: sheet_text(text))
       expect result.exit_code == exit_code and result.stdout == ""
-      expect result == run_command("", input: text.replace(";", "\n"))
+      expect result == run_command("", input: sheet_text(text))
       if text.contains("want") { expect result.stderr.contains("line 5") }
     }
   })

@@ -1,9 +1,9 @@
 import ./model
-import ./sheet
+import ./shorthand { act_of, alike, troupe }
 
 // Takes a sheet with `;` between its lines.
 fn reason(text: Str) -> Text {
-  act = sheet.parse(text.replace(";", "\n"))
+  act = act_of(text)
   expect model.completions(act).is_empty()
   explain(act)
 }
@@ -176,12 +176,7 @@ test "the drawn acts include ones whose throws would land together" {
 test "the reason is true when the limits are narrow" {
   (jugglers, period) = each((2, 1), (2, 2), (2, 3), (3, 1))
   limits = "selfs {each("0", "0..1", "1", "2")};passes {each("1", "2", "3..4")}"
-  var text = "clubs {each(1..=7)}"
-  for index in 0..jugglers {
-    text.add(";juggler J{index};{limits};throws{" ?".repeat(period)}")
-  }
-
-  check_reason(sheet.parse(text.replace(";", "\n")))
+  check_reason(act_of(troupe("clubs {each(1..=7)}", alike(jugglers, period, limits))))
 }
 
 test "names the first demand that leaves no completion, if the act has one without them" (

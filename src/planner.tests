@@ -1,7 +1,7 @@
 import random
-import ./model { Toss }
-import ./search { Search }
-import ./sheet
+import ./model
+import ./search { Search, as_tosses }
+import ./shorthand { act_of, alike, narrow, troupe }
 
 fn completions(act: Act) -> List<List<Throw>> {
   var search = Search.new(Act { ..act, demands: [] }), found = List<List<Throw>>()
@@ -11,11 +11,7 @@ fn completions(act: Act) -> List<List<Throw>> {
 }
 
 fn is_wanted(act: Act, throws: [Throw]) -> Bool {
-  pattern = List.filled_by(throws.size, slot => Toss {
-    catcher: act.juggler_of(throws[slot].landing),
-    duration: act.duration(slot, throws[slot]),
-  })
-
+  pattern = as_tosses(act, throws)
   act.demands.all(demand => model.meets(act, demand.goal, pattern))
 }
 
@@ -44,9 +40,8 @@ test "knows exactly which paths lead to a wanted completion" (seed: u32, drawn: 
 
 test "after a look at a juggler alone, it knows at once whether they can do without passing" {
   threes = each(0..=7)
-  lines = "selfs 2..4;passes 3..4;throws ? ? ? ? ? ? ?"
-  text = "clubs 9;juggler A;{lines};want {threes} selfs of 3;juggler B;{lines};juggler C;{lines}"
-  var planner = Planner.of(sheet.parse(text.replace(";", "\n"))) else panic("no planner")
+  parts = alike(1, 7, "{narrow};want {threes} selfs of 3") + alike(2, 7, narrow)
+  var planner = Planner.of(act_of(troupe("clubs 9", parts))) else panic("no planner")
   planner.reveal_more()
   var bounds = planner.bounds_after([])
   planner.study_jugglers(bounds)
@@ -58,6 +53,6 @@ test "after a look at a juggler alone, it knows at once whether they can do with
 }
 
 test "leaves alone an act with no demands, or with more than it has room for" {
-  solo = "clubs 3\njuggler A\nthrows ?\n"
-  expect Planner.of(sheet.parse(solo + "want 1 self\n".repeat(each(0, max_rows)))) is none
+  wants = ";want 1 self".repeat(each(0, max_rows))
+  expect Planner.of(act_of("clubs 3;juggler A;throws ?{wants}")) is none
 }

@@ -1,7 +1,7 @@
 import ./model
 import ./performers
 import ./search { Search }
-import ./sheet
+import ./shorthand { act_of }
 
 fn perform_first(act: Act, count: Int) -> Int {
   var search = Search.new(act), performed = 0
@@ -25,5 +25,5 @@ test "showers, empty hands and a juggler with no clubs at first can be performed
     "clubs 10;juggler A;throws ?p 3 ?;juggler B;offset 1/3;throws ?p ? 1;juggler C;offset 2/3;throws ? ? ?p",
   )
 
-  expect perform_first(sheet.parse(text.replace(";", "\n")), 50) > 0
+  expect perform_first(act_of(text), 50) > 0
 }

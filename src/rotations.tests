@@ -2,12 +2,12 @@ import ./model
 import ./paper
 import ./report
 import ./search { Search }
-import ./sheet
+import ./shorthand { act_of }
 
 // Takes a sheet with `;` between its lines. Returns the highest start of each of its completions,
 // with `;` between the rows.
 fn highest_starts(text: Str) -> List<Text> {
-  act = sheet.parse(text.replace(";", "\n"))
+  act = act_of(text)
   var search = Search.new(act), found = List<Text>()
   while search.next() is some(throws) {
     rows = report.pattern(act, highest(act, throws)).lines()

@@ -2,9 +2,9 @@ import random
 import ./act { Demand, Juggler, Limits, Want, Wish }
 import ./model { Toss }
 import ./planted
-import ./sheet
+import ./shorthand { act_of, alike, blanks, name_of, narrow, troupe }
 
-fn as_tosses(act: Act, throws: [Throw]) -> List<Toss> {
+pub fn as_tosses(act: Act, throws: [Throw]) -> List<Toss> {
   List.filled_by(throws.size, slot => Toss {
     catcher: act.juggler_of(throws[slot].landing),
     duration: act.duration(slot, throws[slot]),
@@ -34,8 +34,7 @@ test "finds the well-known siteswaps, the most even first" {
 test "a blank gets the duration nearest to the average, even if that's a fraction" {
   // The average is 3+2/3, however finely a limit that never matters divides the beat.
   limit = each("9", "9.5", "9.2")
-  text = "clubs 11;juggler A;max {limit};throws ?;juggler B;throws ?;juggler C;throws ?"
-  act = sheet.parse(text.replace(";", "\n"))
+  act = act_of("clubs 11;juggler A;max {limit};throws ?;juggler B;throws ?;juggler C;throws ?")
   var search = Search.new(act)
   first = as_tosses(act, search.next() else panic("no completion was found"))
   expect first.map(toss => toss.duration / act.ticks_per_beat) == [4, 3, 4]
@@ -68,17 +67,12 @@ test "many of the small acts have completions, and many have none" {
 
 // Says whether a troupe whose members all have the same limits can fill a pattern of blanks.
 fn can_fill(clubs: Int, jugglers: Int, period: Int, limits: Str) -> Bool {
-  var text = "clubs {clubs}"
-  for index in 0..jugglers {
-    text.add(";juggler J{index};{limits};throws{" ?".repeat(period)}")
-  }
-
-  has_completion(sheet.parse(text.replace(";", "\n")))
+  has_completion(act_of(troupe("clubs {clubs}", alike(jugglers, period, limits))))
 }
 
 test "sees at once that a large act has too few or too many clubs" {
-  expect can_fill(each(8, 13, 16), 4, 20, "selfs 2..4;passes 3..4")
-  expect not can_fill(each(7, 17), 4, 20, "selfs 2..4;passes 3..4")
+  expect can_fill(each(8, 13, 16), 4, 20, narrow)
+  expect not can_fill(each(7, 17), 4, 20, narrow)
 }
 
 test "sees at once that the passes can't come out even" {
@@ -88,23 +82,22 @@ test "sees at once that the passes can't come out even" {
 }
 
 // Jugglers who have the same limits, and only pass to each other.
-data Group { name: Text, size: Int, selfs: Text, passes: Text, is_ring: Bool = false }
+data Group { size: Int, selfs: Text, passes: Text, is_ring: Bool = false }
 
 // However these trade passes, they keep up three clubs each.
-fn beginners(size: Int) -> Group { Group { name: "Beginner", size, selfs: "3", passes: "3" } }
+fn beginners(size: Int) -> Group { Group { size, selfs: "3", passes: "3" } }
 
 fn act_of_groups(clubs: Int, period: Int, groups: [Group]) -> Act {
-  var text = "clubs {clubs}"
+  var parts = List<Text>()
   for group in groups {
-    names = List.filled_by(group.size, index => "{group.name}{index}")
-    for index, name in names {
+    names = List.filled_by(group.size, index => name_of(parts.size + index))
+    for index in 0..group.size {
       partners = if group.is_ring { names[(index + 1) % group.size] } else { names.join(" ") }
-      text.add(";juggler {name};selfs {group.selfs};passes {group.passes};partners {partners}")
-      text.add(";throws{" ?".repeat(period)}")
+      parts.push("selfs {group.selfs};passes {group.passes};partners {partners};{blanks(period)}")
     }
   }
 
-  sheet.parse(text.replace(";", "\n"))
+  act_of(troupe("clubs {clubs}", parts))
 }
 
 fn has_completion(act: Act) -> Bool {
@@ -113,11 +106,11 @@ fn has_completion(act: Act) -> Bool {
 }
 
 test "doesn't go through every way for the beginners to pass, when the others are stuck" {
-  ring = Group { name: "Expert", size: 4, selfs: "3", passes: "5..6", is_ring: true }
+  ring = Group { size: 4, selfs: "3", passes: "5..6", is_ring: true }
   expect has_completion(act_of_groups(35, 7, [beginners(6), ring]))
 
   // The three can't keep up ten clubs, since that would take one pass alone.
-  trio = Group { name: "Expert", size: 3, selfs: "3", passes: "4" }
+  trio = Group { size: 3, selfs: "3", passes: "4" }
   expect not has_completion(act_of_groups(40, 1, [beginners(10), trio]))
 }
 
@@ -125,10 +118,10 @@ test "doesn't go through every way for the beginners to pass, when the others ar
 test "nor does it when there's a demand" {
   want = Want { juggler: 0, fewest: 1, most: none, kind: :passes(none) }
   demanded: List<Demand> = [Demand { line: 1, goal: :want(want) }]
-  ring = Group { name: "Expert", size: 4, selfs: "3", passes: "5..6", is_ring: true }
+  ring = Group { size: 4, selfs: "3", passes: "5..6", is_ring: true }
   expect has_completion(Act { ..act_of_groups(35, 7, [beginners(6), ring]), demands: demanded })
 
-  trio = Group { name: "Expert", size: 3, selfs: "3", passes: "4" }
+  trio = Group { size: 3, selfs: "3", passes: "4" }
   expect not has_completion(Act {
     ..act_of_groups(40, 1, [beginners(10), trio]),
     demands: demanded,
@@ -140,7 +133,6 @@ test "nor does it when there's a demand" {
 test "a group that can't affect the others doesn't stop an act from being answered" (seed: u32) {
   var rng = random.new(seed)
   experts = Group {
-    name: "Expert",
     size: rng.between(2, 3),
     selfs: ["3", "2..3", "3..4"][rng.below(3)],
     passes: ["4", "5", "6", "5..6"][rng.below(4)],
@@ -160,13 +152,12 @@ test "a group that can't affect the others doesn't stop an act from being answer
 test "misses no completion when the limits are narrow" {
   (jugglers, period) = each((2, 3), (2, 4), (3, 2), (4, 1), (4, 2))
   (own, pass) = each((1, 2), (1, 3), (1, 4), (3, 1), (2, 4))
-  var text = "clubs {jugglers + each(0..7)}"
-  for index in 0..jugglers {
-    text.add(";juggler J{index};selfs {own};passes {pass};throws{" ?".repeat(period)}")
-    if jugglers > 2 { text.add(";partners J{(index + 1) % jugglers}") }
+  var parts = alike(jugglers, period, "selfs {own};passes {pass}")
+  for index, edit part in parts {
+    if jugglers > 2 { part.add(";partners {name_of((index + 1) % jugglers)}") }
   }
 
-  act = sheet.parse(text.replace(";", "\n"))
+  act = act_of(troupe("clubs {jugglers + each(0..7)}", parts))
   expect all_completions(act) == model.in_promised_order(act, model.completions(act))
 }
 
@@ -183,8 +174,8 @@ test "lists the model's completions for eight blanks in an act of a real size" (
   // Blanks that are near each other can trade landings.
   var rng = random.new(seed)
   first = rng.below(tosses.size)
-  blanks = rng.sample(List.filled_by(12, step => (first + step) % tosses.size), 8)
-  act = planted.with_blanks(open_act, tosses, blanks)
+  slots = rng.sample(List.filled_by(12, step => (first + step) % tosses.size), 8)
+  act = planted.with_blanks(open_act, tosses, slots)
   found = all_completions(act)
   expect found.has(tosses) and found == model.in_promised_order(act, model.completions(act))
 
@@ -217,18 +208,7 @@ test "a lone juggler is together, and so are jugglers who are linked through oth
     "clubs 9;juggler A;throws 3>B 3;juggler B;throws 3>A 3>C;juggler C;throws 3 3>B",
   )
 
-  expect has_completion(sheet.parse("together;{text}".replace(";", "\n")))
-}
-
-// Returns an act of six jugglers with six blanks each. They have the same lines, but for the last.
-fn six_by_six(clubs: Int, lines: Str, last_lines: Str) -> Act {
-  var text = "clubs {clubs}"
-  for index in 0..6 {
-    text.add(";juggler J{index};selfs 2..4;passes 3..4;throws ? ? ? ? ? ?;")
-    text.add(if index < 5 { lines } else { last_lines })
-  }
-
-  sheet.parse(text.replace(";", "\n"))
+  expect has_completion(act_of("together;{text}"))
 }
 
 // Sifting would never get through the completions of these acts.
@@ -243,7 +223,8 @@ test "sees at once that the demands can't be met" {
     (18, "want 1 throw of 3", "want 2 throws of 3"),  // The 2s and the 4s can't pair off.
   )
 
-  expect not has_completion(six_by_six(clubs, lines, last_lines))
+  parts = alike(5, 6, "{narrow};{lines}") + alike(1, 6, "{narrow};{last_lines}")
+  expect not has_completion(act_of(troupe("clubs {clubs}", parts)))
 }
 
 test "an act of a real size is completed as its demands ask, when that's known to be possible" (
@@ -262,7 +243,7 @@ test "an act of a real size is completed as its demands ask, when that's known t
 }
 
 test "an act that's too large to plan is still sifted" {
-  act = sheet.parse("clubs 3\njuggler A\nmax 5\nthrows ? ?" + "\nwant 1 self of 4..".repeat(5000))
+  act = act_of("clubs 3;juggler A;max 5;throws ? ?" + ";want 1 self of 4..".repeat(5000))
   expect Planner.of(act) is none
   expect all_completions(act).map(tosses => tosses[0].duration) == [2, 4, 1, 5]
 }

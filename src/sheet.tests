@@ -1,4 +1,5 @@
 import ./paper { line_breaks }
+import ./shorthand { sheet_text }
 
 const full_sheet = """
   clubs 7  # the trailing comment
@@ -52,7 +53,7 @@ test "reads every part of a sheet, in sixths of a beat" {
 
 // Takes a sheet with `;` between its lines.
 fn complaint(sheet: Str) -> Text {
-  _ = parse(sheet.replace(";", "\n")) catch mistake {
+  _ = parse(sheet_text(sheet)) catch mistake {
     return if mistake.line is some(line) { "{line}: {mistake.message}" } else { mistake.message }
   }
 
@@ -112,7 +113,7 @@ test "reads each kind of `want`, in half beats" {
     ),
   ]
 
-  expect parse(text.replace(";", "\n")).demands
+  expect parse(sheet_text(text)).demands
     == wants.map(((line, want)) => Demand { line, goal: :want(want) })
 }
 
