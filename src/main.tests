@@ -1,7 +1,7 @@
 // These tests run the real main on a simulated machine. Those here are about its options and exit
 // codes, and command/ has a file for each other subject.
 import server/scenarios { CommandResult, run_command, start_command }
-import ./shorthand { sheet_text }
+import ./shorthand { alike, sheet_text, troupe }
 
 const seven_clubs = """
   clubs 7
@@ -98,6 +98,25 @@ test "each way to fail has its exit code" with scenarios {
     expect run_command("", input: "") == refusal(2, "there's no `clubs` line")
     expect run_command("solo -n 0").exit_code == 2
     expect run_command("--help").stdout.contains("usage")
+  })
+}
+
+test "says why there's no completion" with scenarios {
+  pair = troupe("clubs 7", alike(2, 1, "selfs 3..3;passes 4..4"))
+  (text, reason) = each(
+    (pair, "these throws and limits work with fewer clubs and with more, but not with 7"),
+    (
+      "clubs 3;juggler Ann;throws 4 3 ?",
+      "Ann's throw 1 and Ann's throw 2 would both land on Ann's throw 2",
+    ),
+    (
+      "clubs 6;juggler Ann;throws ?;juggler Ben;offset 1/3;throws 3>Ann",
+      "Ben's throw 1 misses Ann's beats: it has to last a whole number of beats plus 2/3",
+    ),
+  )
+
+  with_tool(() => {
+    expect run_command("", input: sheet_text(text)) == refusal(1, "no completion: {reason}")
   })
 }
 

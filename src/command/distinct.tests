@@ -265,7 +265,7 @@ test "`--distinct` takes an empty hand as the shortest throw" with scenarios {
 test "`--distinct` never moves a fixed throw" with scenarios {
   with_tool(() => {
     expect run_command(
-      "--distinct --brief",
+      each("--distinct --brief", "--distinct --all --brief"),
       input: "clubs 3\njuggler Ann\nmax 5\nthrows 1 ? ?",
     ).stdout
       == "Completion 1\n  Ann  1  4  4\n\nCompletion 2\n  Ann  1  5  3\n\n"

@@ -1,7 +1,7 @@
 // The command on feeds, in which most of the troupe pass only to one or two feeders.
 import server/scenarios { CommandResult, run_command }
 import ../main { expect_blame, with_tool }
-import ../shorthand { narrow, sheet_text, troupe }
+import ../shorthand { blanks, narrow, sheet_text, troupe }
 
 // Returns the parts of a feed, in which everyone but Ann passes only to her.
 fn feed(size: Size, limits: Str, anns_lines: Str, lines: Str) -> List<Text> {
@@ -104,4 +104,11 @@ test "refuses a feed whose wanted selfs make too many jugglers pass" with scenar
     expect_blame(troupe("clubs 18", feed(6, narrow, lines, lines)), 30)
     expect_blame(troupe("clubs 23", feed_by_two("max 5", "throws ? ? ? ? ?;want 4 selfs of 4")), 26)
   })
+}
+
+test "refuses a feed whose feeder is last on the sheet" with scenarios {
+  parts = List.filled(5, "{narrow};partners Flo;{blanks(4)};want 1 self of 3")
+    + ["{narrow};{blanks(4)};want 1 self of 3"]
+
+  with_tool(() => expect_blame(troupe("clubs 18", parts), 31))
 }

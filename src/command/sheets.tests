@@ -1,5 +1,5 @@
-// What the command makes of fixed throws, limits, hands and line breaks.
-import server/scenarios { CommandResult, run_command }
+// What the command makes of fixed throws, limits, offsets, hands and line breaks.
+import server/scenarios { CommandResult, run_command, write_file }
 import ../main { all_patterns, refusal, with_tool }
 
 test "a feeder's fixed passes go to the jugglers that the coach named" with scenarios {
@@ -23,6 +23,142 @@ test "a juggler whose `partners` line has no names is given no passes" with scen
     expect all_patterns(text)
       == "Completion 1\n  Ann  1\n  Ben  2\n\nCompletion 2\n  Ann  2\n  Ben  1\n\n"
         + "Those are all 2 completions.\n"
+  })
+}
+
+test "a juggler who may not pass is left out, while the others pass" with scenarios {
+  text = """
+    clubs 9
+    juggler Ann
+      selfs 2..4
+      passes 3..4
+      throws 4p ?
+    juggler Ben
+      selfs 3..3
+      partners
+      throws ? ?
+    juggler Cy
+      selfs 2..4
+      passes 3..4
+      throws ? ?
+    """
+
+  expected = """
+    Completion 1
+      Ann  4>Cy  2
+      Ben  3     3
+      Cy   3     3>Ann
+
+    Completion 2
+      Ann  4>Cy   3
+      Ben  3      3
+      Cy   3>Ann  2
+
+    Completion 3
+      Ann  4>Cy   2
+      Ben  3      3
+      Cy   4>Ann  2
+
+    Those are all 3 completions.
+
+    """
+
+  with_tool(() => {
+    expect run_command("--brief", input: text) == CommandResult { stdout: expected }
+  })
+}
+
+test "`catches` limits what a juggler is sent, and their `max` doesn't" with scenarios {
+  text = """
+    clubs 6
+    juggler Ann
+      max 3
+      selfs 2..
+      passes 3..
+      catches 4..
+      throws ?p ?
+    juggler Ben
+      max 5
+      selfs 2..
+      throws ? ?
+    """
+
+  expected = """
+    Completion 1
+      Ann  3>Ben  3
+      Ben  2      4>Ann
+
+    Completion 2
+      Ann  3>Ben  2
+      Ben  2      5>Ann
+
+    Completion 3
+      Ann  3>Ben  2
+      Ben  4>Ann  3
+
+    Those are all 3 completions.
+
+    """
+
+  with_tool(() => {
+    expect run_command("--all --brief", input: text) == CommandResult { stdout: expected }
+  })
+}
+
+test "three jugglers may be a third of a beat apart" with scenarios {
+  text = """
+    clubs 10
+    juggler Ann
+      selfs 3..3
+      passes 3..4
+      throws 3+1/3>Ben ?
+    juggler Ben
+      offset 1/3
+      passes 3..4
+      throws ?>Cy 3
+    juggler Cy
+      offset 2/3
+      hand left
+      throws ?>Ann 3
+    """
+
+  expected = """
+    Completion 1
+      Ann  3+1/3>Ben  3
+      Ben  3+1/3>Cy   3
+      Cy   4+1/3>Ann  3
+
+      Ann starts with 4 clubs
+        right hand  club 1 for beat 1, club 3 for beat 3
+        left hand   club 2 for beat 2, club 4 for beat 4
+      and repeats
+        beat  hand   club from  throw
+        1     right  Ann        pass 3+1/3 to Ben's left hand
+        2     left   Cy         self 3 to your right hand
+
+      Ben starts with 3 clubs
+        right hand  club 5 for beat 1+1/3, club 7 for beat 3+1/3
+        left hand   club 6 for beat 2+1/3
+      and repeats
+        beat   hand   club from  throw
+        1+1/3  right  Ben        pass 3+1/3 to Cy's right hand
+        2+1/3  left   Ann        self 3 to your right hand
+
+      Cy starts with 3 clubs
+        right hand  club 9 for beat 2+2/3
+        left hand   club 8 for beat 1+2/3, club 10 for beat 3+2/3
+      and repeats
+        beat   hand   club from  throw
+        1+2/3  left   Cy         pass 4+1/3 to Ann's left hand
+        2+2/3  right  Ben        self 3 to your left hand
+
+    That is the only completion.
+
+    """
+
+  with_tool(() => {
+    write_file("thirds.txt", text)
+    expect run_command("thirds.txt") == CommandResult { stdout: expected }
   })
 }
 
