@@ -114,7 +114,7 @@ A juggler may have any number of `want` lines:
 | `to Ben` | Only the passes to that other juggler. |
 | `from Cy` | Only the catches from that other juggler. |
 
-It counts one round, as on the `throws` line. Fixed throws count, and an empty hand never does.
+It counts one lap, which is once through the `throws` line. Fixed throws count, and an empty hand never does.
 
 `together` goes once, anywhere on the sheet. The passes then have to link all the jugglers into one
 group, directly or through others.

@@ -2,7 +2,7 @@
 //
 // Time is counted in ticks, which divide a beat finely enough to make every offset, duration and
 // limit a whole number. A slot is one beat of one juggler. Slots are numbered beat by beat, so with
-// two jugglers, slots 0 and 1 are their first beats. A lap is one round of the pattern.
+// two jugglers, slots 0 and 1 are their first beats. A lap is once through the pattern.
 
 import ./rules
 

@@ -83,9 +83,9 @@ pub fn perform(act: Act, pattern: Str, cards: Str) {
 
   // No throw takes more laps than there are clubs, so this is time for every club to come round.
   routine_ticks = steps.size / act.jugglers.size * act.ticks_per_beat
-  for round in 0..act.clubs + 2 {
+  for repeat in 0..act.clubs + 2 {
     for step in steps.sorted_by(step => step.time) {
-      now = step.time + round * routine_ticks
+      now = step.time + repeat * routine_ticks
       expect clubs.all(club => club.due >= now)
       ready = clubs.count(club => club.holder == step.juggler and club.due == now)
       expect ready == if step.move is none { 0 } else { 1 }

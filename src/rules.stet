@@ -3,7 +3,7 @@ import ./act { Act, Span, Throw, Want }
 import ./start { StartingClub }
 
 pub spec fn slot_count(act: Act) -> Int { act.period * act.jugglers.size }
-pub spec fn lap(act: Act) -> Int { act.period * act.ticks_per_beat }
+pub spec fn lap_ticks(act: Act) -> Int { act.period * act.ticks_per_beat }
 pub spec fn owner(act: Act, slot: Int) -> Int { slot.floor_mod(act.jugglers.size) }
 pub spec fn beat(act: Act, slot: Int) -> Int { slot.floor_div(act.jugglers.size) }
 
@@ -12,7 +12,7 @@ pub spec fn time(act: Act, slot: Int) -> Int {
 }
 
 pub spec fn duration(act: Act, slot: Int, throw: Throw) -> Int {
-  time(act, throw.landing) + throw.laps * lap(act) - time(act, slot)
+  time(act, throw.landing) + throw.laps * lap_ticks(act) - time(act, slot)
 }
 
 // The throw has the duration and the catcher that the coach wrote, where she wrote them.
@@ -75,7 +75,7 @@ pub spec fn delivers(act: Act, from: Int, throw: Throw, to: Int) -> Bool {
   ticks = duration(act, from, throw)
   ticks > 0
     and owner(act, throw.landing) == owner(act, to)
-    and (time(act, from) + ticks - time(act, to)).floor_mod(lap(act)) == 0
+    and (time(act, from) + ticks - time(act, to)).floor_mod(lap_ticks(act)) == 0
 }
 
 pub spec fn clubs_received(act: Act, throws: [Throw], to: Int) -> Int {
@@ -103,7 +103,7 @@ pub spec fn is_completion(act: Act, throws: [Throw]) -> Bool {
   throws.size == slot_count(act)
     and are_allowed(act, throws)
     and feeds_every_slot(act, throws)
-    and total_duration(act, throws) == act.clubs * lap(act)
+    and total_duration(act, throws) == act.clubs * lap_ticks(act)
 }
 
 // The throw is one of those that a `want` line is about. An empty hand never is.
@@ -215,27 +215,26 @@ pub spec fn is_highest_start(act: Act, throws: [Throw]) -> Bool {
   }
 }
 
-// Nothing is thrown before round 0, so a club can only be caught if it was thrown then or later.
-pub spec fn is_caught(act: Act, from: Int, throw: Throw, to: Int, round: Int) -> Bool {
+// Nothing is thrown before lap 0, so a club can only be caught if it was thrown then or later.
+pub spec fn is_caught(act: Act, from: Int, throw: Throw, to: Int, lap: Int) -> Bool {
   delivers(act, from, throw, to)
-    and time(act, from) + duration(act, from, throw) <= time(act, to) + round * lap(act)
+    and time(act, from) + duration(act, from, throw) <= time(act, to) + lap * lap_ticks(act)
 }
 
-pub spec fn clubs_caught(act: Act, throws: [Throw], to: Int, round: Int) -> Int {
-  range_list(0, throws.size).count(from => is_caught(act, from, throws[from], to, round))
+pub spec fn clubs_caught(act: Act, throws: [Throw], to: Int, lap: Int) -> Int {
+  range_list(0, throws.size).count(from => is_caught(act, from, throws[from], to, lap))
 }
 
-pub spec fn is_held_for(act: Act, club: StartingClub, slot: Int, round: Int) -> Bool {
-  club.juggler == owner(act, slot) and club.beat == round * act.period + beat(act, slot)
+pub spec fn is_held_for(act: Act, club: StartingClub, slot: Int, lap: Int) -> Bool {
+  club.juggler == owner(act, slot) and club.beat == lap * act.period + beat(act, slot)
 }
 
 // On every beat from the first on, a juggler who throws has exactly one club for it, which they
 // either started with or caught, and a juggler with an empty hand has none.
 pub spec fn never_lacks_or_spares(act: Act, throws: [Throw], held: [StartingClub]) -> Bool {
   every slot in 0..throws.size {
-    every round: Size {
-      held.count(club => is_held_for(act, club, slot, round))
-          + clubs_caught(act, throws, slot, round)
+    every lap: Size {
+      held.count(club => is_held_for(act, club, slot, lap)) + clubs_caught(act, throws, slot, lap)
         == if duration(act, slot, throws[slot]) > 0 { 1 } else { 0 }
     }
   }

@@ -82,7 +82,7 @@ pub fn Search.new(act: Act) -> Search {
 
   var blank_ticks = act.clubs * act.lap_ticks(), blanks_left = 0
   for slot in 0..act.slot_count() {
-    invariant blank_ticks == act.clubs * rules.lap(act) - fixed_ticks(act, slot)
+    invariant blank_ticks == act.clubs * rules.lap_ticks(act) - fixed_ticks(act, slot)
     invariant blanks_left == blanks_before(act, slot)
 
     if act.wish(slot).duration is some(fixed) { blank_ticks -= fixed } else { blanks_left += 1 }
@@ -137,7 +137,7 @@ pub fn Search.next(edit self) -> List<Throw>? {
   claim if result is some(throws) { rules.meets_demands(@act, throws) }
   claim if result is some(throws) { rules.feeds_every_slot(@act, throws) }
   claim if result is some(throws) {
-    rules.total_duration(@act, throws) == @act.clubs * rules.lap(@act)
+    rules.total_duration(@act, throws) == @act.clubs * rules.lap_ticks(@act)
   }
 
   claim if result is some(throws) {

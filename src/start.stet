@@ -17,31 +17,31 @@ pub fn clubs(act: Act, throws: [Throw]) -> List<StartingClub> {
 
   var held = List<StartingClub>()
   for done, throw in throws {
-    // Each throw so far has left its landing a club for every round until it first arrives.
+    // Each throw so far has left its landing a club for every lap until it first arrives.
     invariant if rules.are_allowed(act, throws) {
       every slot in 0..rules.slot_count(act) {
-        every round: Size {
-          held.count(club => rules.is_held_for(act, club, slot, round))
-            == throws[..done].count(each => each.landing == slot and round < each.laps)
+        every lap: Size {
+          held.count(club => rules.is_held_for(act, club, slot, lap))
+            == throws[..done].count(each => each.landing == slot and lap < each.laps)
         }
       }
     }
 
     juggler = act.juggler_of(throw.landing)
-    for lap in 0..throw.laps {
+    for unfed_lap in 0..throw.laps {
       invariant if rules.are_allowed(act, throws) {
         every slot in 0..rules.slot_count(act) {
-          every round: Size {
-            held.count(club => rules.is_held_for(act, club, slot, round))
-              == throws[..done].count(each => each.landing == slot and round < each.laps)
-                + if throw.landing == slot and round < lap { 1 } else { 0 }
+          every lap: Size {
+            held.count(club => rules.is_held_for(act, club, slot, lap))
+              == throws[..done].count(each => each.landing == slot and lap < each.laps)
+                + if throw.landing == slot and lap < unfed_lap { 1 } else { 0 }
           }
         }
       }
 
-      first = StartingClub { juggler, beat: lap * act.period + act.beat_of(throw.landing) }
+      first = StartingClub { juggler, beat: unfed_lap * act.period + act.beat_of(throw.landing) }
       proof if rules.are_allowed(act, throws) {
-        theorems.held_for_one_beat(act, first, throw.landing, lap)
+        theorems.held_for_one_beat(act, first, throw.landing, unfed_lap)
       }
 
       held.push(first)

@@ -1,6 +1,6 @@
 // Why a throw for each slot, with no two landing together, makes a pattern that can be juggled.
 import ./act { Act, Throw, Want }
-import ./rules { are_allowed, delivers, duration, land_apart, lap, owner, slot_count, time }
+import ./rules { are_allowed, delivers, duration, land_apart, lap_ticks, owner, slot_count, time }
 import ./start { StartingClub }
 
 spec fn fills_every_slot(act: Act, throws: [Throw]) -> Bool {
@@ -54,7 +54,7 @@ proof fn delivers_to_landing(act: Act, from: Int, throw: Throw, to: Int) {
   require throw.landing < slot_count(act), 0 <= to < slot_count(act)
   claim delivers(act, from, throw, to) == (throw.landing == to and duration(act, from, throw) > 0)
 
-  whole_laps_vanish(time(act, throw.landing) - time(act, to), throw.laps, lap(act))
+  whole_laps_vanish(time(act, throw.landing) - time(act, to), throw.laps, lap_ticks(act))
 }
 
 proof fn whole_laps_vanish(gap: Int, laps: Int, length: Int) {
@@ -65,7 +65,7 @@ proof fn whole_laps_vanish(gap: Int, laps: Int, length: Int) {
 // The average theorem: every slot's time is added once, as a landing, and taken away once.
 pub proof fn durations_add_up(act: Act, throws: [Throw]) {
   require fills_every_slot(act, throws)
-  claim rules.total_duration(act, throws) == rules.total_laps(throws) * lap(act)
+  claim rules.total_duration(act, throws) == rules.total_laps(throws) * lap_ticks(act)
 
   split_durations(act, throws)
   landings_cover_slots(act, throws)
@@ -74,7 +74,7 @@ pub proof fn durations_add_up(act: Act, throws: [Throw]) {
 proof fn split_durations(act: Act, throws: [Throw]) {
   claim rules.total_duration(act, throws)
     == throws.sum(throw => time(act, throw.landing))
-      + rules.total_laps(throws) * lap(act)
+      + rules.total_laps(throws) * lap_ticks(act)
       - range_list(0, throws.size).sum(slot => time(act, slot))
 
   if throws.size > 0 {
@@ -137,47 +137,47 @@ proof fn both_count(act: Act, throws: [Throw], to: Int, early: Int, late: Int, e
 pub proof fn held_for_one_beat(act: Act, club: StartingClub, landing: Int, laps: Int) {
   require 0 <= landing < slot_count(act), rules.is_held_for(act, club, landing, laps)
   claim every slot in 0..slot_count(act) {
-    every round: Size {
-      rules.is_held_for(act, club, slot, round) == (slot == landing and round == laps)
+    every lap: Size {
+      rules.is_held_for(act, club, slot, lap) == (slot == landing and lap == laps)
     }
   }
 }
 
-// A slot catches its first club after as many rounds as the throw that feeds it has laps.
+// A slot catches its first club after as many laps as the throw that feeds it takes.
 pub proof fn held_until_first_catch(act: Act, throws: [Throw]) {
   require rules.is_completion(act, throws)
   claim every slot in 0..throws.size {
-    every round: Size {
-      throws.count(each => each.landing == slot and round < each.laps)
-          + rules.clubs_caught(act, throws, slot, round)
+    every lap: Size {
+      throws.count(each => each.landing == slot and lap < each.laps)
+          + rules.clubs_caught(act, throws, slot, lap)
         == if duration(act, slot, throws[slot]) > 0 { 1 } else { 0 }
     }
   } by {
-    caught_or_awaited(act, throws, slot, round, throws.size)
+    caught_or_awaited(act, throws, slot, lap, throws.size)
   }
 }
 
-proof fn caught_or_awaited(act: Act, throws: [Throw], to: Int, round: Int, end: Int) {
+proof fn caught_or_awaited(act: Act, throws: [Throw], to: Int, lap: Int, end: Int) {
   require are_allowed(act, throws), throws.size == slot_count(act)
-  require 0 <= to < throws.size, round >= 0, 0 <= end <= throws.size
-  claim throws[..end].count(each => each.landing == to and round < each.laps)
-      + range_list(0, end).count(from => rules.is_caught(act, from, throws[from], to, round))
+  require 0 <= to < throws.size, lap >= 0, 0 <= end <= throws.size
+  claim throws[..end].count(each => each.landing == to and lap < each.laps)
+      + range_list(0, end).count(from => rules.is_caught(act, from, throws[from], to, lap))
     == range_list(0, end).count(from => delivers(act, from, throws[from], to))
 
   if end > 0 {
-    caught_or_awaited(act, throws, to, round, end - 1)
-    caught_after_laps(act, end - 1, throws[end - 1], to, round)
+    caught_or_awaited(act, throws, to, lap, end - 1)
+    caught_after_laps(act, end - 1, throws[end - 1], to, lap)
   }
 }
 
-proof fn caught_after_laps(act: Act, from: Int, throw: Throw, to: Int, round: Int) {
-  require 0 <= from < slot_count(act), 0 <= to < slot_count(act), round >= 0
+proof fn caught_after_laps(act: Act, from: Int, throw: Throw, to: Int, lap: Int) {
+  require 0 <= from < slot_count(act), 0 <= to < slot_count(act), lap >= 0
   require rules.is_allowed(act, from, throw)
-  claim (throw.landing == to and round < throw.laps)
-    == (delivers(act, from, throw, to) and round < throw.laps)
+  claim (throw.landing == to and lap < throw.laps)
+    == (delivers(act, from, throw, to) and lap < throw.laps)
 
-  claim rules.is_caught(act, from, throw, to, round)
-    == (delivers(act, from, throw, to) and round >= throw.laps)
+  claim rules.is_caught(act, from, throw, to, lap)
+    == (delivers(act, from, throw, to) and lap >= throw.laps)
 
   delivers_to_landing(act, from, throw, to)
 }

@@ -98,7 +98,7 @@ test "a `want` doesn't count an empty hand, fixed or not" with scenarios {
   })
 }
 
-test "a `want` counts one round and its fixed throws, though the cards show two" with scenarios {
+test "a `want` counts one lap and its fixed throws, though the cards show two" with scenarios {
   text = """
     clubs 9
     juggler Ann

@@ -88,7 +88,7 @@ test "`--distinct` lists a juggler's siteswaps as jugglers write them" with scen
   })
 }
 
-test "`--distinct` puts passes first, and lists a pattern that repeats within its round once"
+test "`--distinct` puts passes first, and lists a pattern that repeats within its lap once"
     with scenarios {
   text = """
     clubs 6

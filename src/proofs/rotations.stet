@@ -31,7 +31,7 @@ proof fn later_is_stepped(act: Act, slot: Int, beats: Int) {
   claim rules.time(act, later)
     == rules.time(act, slot)
       + beats * act.ticks_per_beat
-      - if later < step { rules.lap(act) } else { 0 }
+      - if later < step { rules.lap_ticks(act) } else { 0 }
 
   beat = rules.beat(act, slot) + beats
   slot_is_at(act, later, owner(act, slot), if beat < act.period { beat } else { beat - act.period })
@@ -96,7 +96,7 @@ proof fn alike_is_equal(act: Act, slot: Int, a: Throw, b: Throw) {
   require a.landing < slot_count(act), b.landing < slot_count(act)
   claim if are_alike(act, slot, a, slot, b) { a == b }
 
-  prove 0 <= rules.time(act, b.landing) < rules.lap(act)
+  prove 0 <= rules.time(act, b.landing) < rules.lap_ticks(act)
 }
 
 // A completion is its own start, and the only one, if nobody starts any later.

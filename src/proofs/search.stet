@@ -19,8 +19,8 @@ spec fn blanks_after(act: Act, path: [Throw]) -> Int {
 }
 
 spec fn ticks_to_fill(act: Act, path: [Throw]) -> Int {
-  last =
-    path.last() else return act.clubs * rules.lap(act) - fixed_ticks(act, rules.slot_count(act))
+  last = path.last()
+    else return act.clubs * rules.lap_ticks(act) - fixed_ticks(act, rules.slot_count(act))
   slot = path.size - 1
   ticks_to_fill(act, path[..slot])
     - if fixed_duration(act, slot) is none { rules.duration(act, slot, last) } else { 0 }
@@ -114,8 +114,8 @@ proof fn candidates_suffice(
 
   require distance
     == if rejected is some(passed) { distance_from(act, slot, passed, aim) } else { 0 }
-  require below == (aim - distance - 2 * gap).floor_div(2 * rules.lap(act))
-  require above == (aim + distance - 2 * gap).ceil_div(2 * rules.lap(act))
+  require below == (aim - distance - 2 * gap).floor_div(2 * rules.lap_ticks(act))
+  require above == (aim + distance - 2 * gap).ceil_div(2 * rules.lap_ticks(act))
   require state.leads(rejected, best, clamped(route.landing, below - 1, fewest, most))
   require state.leads(rejected, best, clamped(route.landing, below, fewest, most))
   require state.leads(rejected, best, clamped(route.landing, above, fewest, most))
