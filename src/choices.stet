@@ -41,7 +41,7 @@ pub spec fn Choice.is_undivided(self, act: Act) -> Bool {
 }
 
 // Each throw that could be part of a completion is in just one choice.
-pub spec fn are_for(act: Act, choices: [Choice]) -> Bool {
+pub spec fn are_choices_for(act: Act, choices: [Choice]) -> Bool {
   (every choice in choices { choice.is_undivided(act) })
     and every slot in 0..rules.slot_count(act) {
       every throw: Throw {
@@ -53,7 +53,7 @@ pub spec fn are_for(act: Act, choices: [Choice]) -> Bool {
 }
 
 pub fn all(act: Act) -> List<Choice> {
-  claim are_for(act, result)
+  claim are_choices_for(act, result)
 
   var found = List<Choice>()
   for slot in 0..act.slot_count() {

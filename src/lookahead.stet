@@ -14,8 +14,8 @@ pub spec fn Lookahead.open_slots(self) -> [Bool] { @fewest.is_row_open }
 pub spec fn Lookahead.open_landings(self) -> [Bool] { @fewest.is_column_open }
 
 pub spec fn Lookahead.is_for(self, routes: [List<Route>]) -> Bool {
-  routes.size == @fewest.held.size and every slot, choices in routes {
-    every route in choices {
+  routes.size == @fewest.held.size and every slot, slot_routes in routes {
+    every route in slot_routes {
       has_edge(@fewest.by_row[slot], route.landing, route.fewest_laps)
         and has_edge(@most.by_row[slot], route.landing, -route.most_laps)
     }
@@ -53,19 +53,19 @@ pub fn Lookahead.new(routes: [List<Route>]) -> Lookahead {
 fn priced(routes: [List<Route>], cost: fn(Route) -> Int) -> Assignment {
   claim result.held.size == routes.size
   claim every at in 0..routes.size { result.is_row_open[at] and result.is_column_open[at] }
-  claim every slot, choices in routes {
-    every route in choices { has_edge(result.by_row[slot], route.landing, cost(route)) }
+  claim every slot, slot_routes in routes {
+    every route in slot_routes { has_edge(result.by_row[slot], route.landing, cost(route)) }
   }
 
   var edges = List<Edge>()
-  for row, choices in routes {
+  for row, slot_routes in routes {
     invariant every slot in 0..row {
       every route in routes[slot] {
         edges.has(Edge { row: slot, column: route.landing, cost: cost(route) })
       }
     }
 
-    for route in choices {
+    for route in slot_routes {
       edges.push(Edge { row, column: route.landing, cost: cost(route) })
     }
   }
@@ -167,8 +167,8 @@ data Stride { laps: Int, components: List<Int>, levels: List<Int> } where laps >
 fn Stride.fits(self, swaps: [List<Swap>]) -> Bool {
   claim if result { @explains(swaps) }
 
-  for landing, choices in swaps {
-    for swap in choices {
+  for landing, freeing in swaps {
+    for swap in freeing {
       descent = @components[landing] - @components[swap.landing]
       surplus = @levels[landing] + swap.extra_laps - @levels[swap.landing]
       if descent < 0 or (descent == 0 and surplus.floor_mod(@laps) != 0) { return false }
@@ -181,7 +181,7 @@ fn Stride.fits(self, swaps: [List<Swap>]) -> Bool {
 // Returns the greatest common divisor of the extra laps around every cycle of swaps, if it's
 // over 1.
 fn longest_stride(swaps: [List<Swap>]) -> Stride? {
-  successors = swaps.map(choices => choices.map(swap => Int(swap.landing)))
+  successors = swaps.map(freeing => freeing.map(swap => Int(swap.landing)))
   components = Graph.of_lists(successors).strongly_connected_components().labels
 
   // Cycles stay inside a component. Each landing there gets the extra laps of one path to it, and

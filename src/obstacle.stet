@@ -55,7 +55,7 @@ fn why_nothing_fits(act: Act) -> Text {
   proved require every throws: List<Throw> { not rules.is_completion(act, throws) }
 
   open_routes = routes.all(act)
-  if open_routes.find_where(choices => choices.is_empty()) is some(slot) {
+  if open_routes.find_where(slot_routes => slot_routes.is_empty()) is some(slot) {
     return why_no_throw_fits(act, slot)
   }
 
@@ -90,8 +90,8 @@ fn why_no_throw_fits(act: Act, slot: Size) -> Text {
 
 fn collision(act: Act, open_routes: [List<Route>]) -> Text? {
   var feeders = Map<Size, Size>()
-  for slot, choices in open_routes {
-    [route] = choices else continue
+  for slot, slot_routes in open_routes {
+    [route] = slot_routes else continue
     if feeders.get(route.landing) is some(other) {
       (first, second) = (slot_name(act, other), slot_name(act, slot))
       return if is_empty_hand(open_routes, slot) {
@@ -116,8 +116,8 @@ fn is_empty_hand(open_routes: [List<Route>], slot: Size) -> Bool {
 
 fn starved_slot(act: Act, open_routes: [List<Route>]) -> Text? {
   var is_fed = List.filled(open_routes.size, false)
-  for choices in open_routes {
-    for route in choices { is_fed[route.landing] = true }
+  for slot_routes in open_routes {
+    for route in slot_routes { is_fed[route.landing] = true }
   }
 
   "no throw can bring a club for {slot_name(act, try is_fed.find(false))}"

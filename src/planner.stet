@@ -4,7 +4,7 @@
 // with a club or a 2. So all the rules go to the solver together, with a column for each choice and
 // a row for each tally.
 import ./act { Act, Throw }
-import ./choices { Choice }
+import ./choices { Choice, are_choices_for }
 import ./demands
 import ./rules
 import ./simplex { Bounds }
@@ -24,7 +24,7 @@ pub type Planner {
   solver: Solver,
   is_revealing: Bool = false,  // whether it has the tallies that only a hard question needs
 }
-  claim choices.are_for(@act, @choices) and tallies.start_with_laps(@act, @choices, @tallies)
+  claim are_choices_for(@act, @choices) and tallies.start_with_laps(@act, @choices, @tallies)
   claim every each in @tallies { each.is_sound(@act, @choices) }
   claim @solver.rows == @tallies.map(each => each.terms)
 
@@ -33,13 +33,13 @@ pub fn Planner.of(act: Act) -> Planner? {
   claim if result is some(planner) { planner.act == act }
 
   if act.demands.is_empty() or tallies.count(act) > max_rows { return none }
-  open = choices.all(act)
-  rows = tallies.all(act, open)
-  Planner { act, solver: solver_for(open, rows), choices: open, tallies: rows }
+  all_choices = choices.all(act)
+  rows = tallies.all(act, all_choices)
+  Planner { act, solver: solver_for(all_choices, rows), choices: all_choices, tallies: rows }
 }
 
-fn solver_for(open: [Choice], rows: [Tally]) -> Solver {
-  widest = List.filled(open.size, Bounds { low: 0, high: 1 }) + rows.map(each => each.bounds)
+fn solver_for(choices: [Choice], rows: [Tally]) -> Solver {
+  widest = List.filled(choices.size, Bounds { low: 0, high: 1 }) + rows.map(each => each.bounds)
   Solver.new(rows.map(each => each.terms), widest, rows.map(each => each.priority))
 }
 

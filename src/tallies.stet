@@ -3,7 +3,7 @@ part proofs/tallies
 
 import ./act { Act, Throw, Want }
 import ./assignment
-import ./choices { Choice }
+import ./choices { Choice, are_choices_for }
 import ./demands
 import ./routes
 import ./rules
@@ -22,16 +22,16 @@ pub data Tally {
   juggler: Size? = none,  // whose throws or catches it counts, if only one's
 }
 
-pub spec fn columns_for(open: [Choice], throws: [Throw]) -> [Int] {
-  open.map(choice => if choice.is_made_by(throws) { 1 } else { 0 })
+pub spec fn columns_for(choices: [Choice], throws: [Throw]) -> [Int] {
+  choices.map(choice => if choice.is_made_by(throws) { 1 } else { 0 })
 }
 
 // Every wanted completion is within the tally's bounds.
-pub spec fn Tally.is_sound(self, act: Act, open: [Choice]) -> Bool {
+pub spec fn Tally.is_sound(self, act: Act, choices: [Choice]) -> Bool {
   opaque
   every throws: List<Throw> {
     if rules.is_wanted(act, throws) {
-      solver.holds(@bounds, row_sum(@terms, columns_for(open, throws)))
+      solver.holds(@bounds, row_sum(@terms, columns_for(choices, throws)))
     }
   }
 }
@@ -41,10 +41,10 @@ pub spec fn Tally.has_factors(self, factors: [Int]) -> Bool {
 }
 
 // The first two tallies are of the fewest and the most laps that the choices take.
-pub spec fn start_with_laps(act: Act, open: [Choice], tallies: [Tally]) -> Bool {
+pub spec fn start_with_laps(act: Act, choices: [Choice], tallies: [Tally]) -> Bool {
   tallies.size >= 2
-    and tallies[0].has_factors(open.map(choice => Int(choice.route.fewest_laps)))
-    and tallies[1].has_factors(open.map(choice => Int(choice.route.most_laps)))
+    and tallies[0].has_factors(choices.map(choice => Int(choice.route.fewest_laps)))
+    and tallies[1].has_factors(choices.map(choice => Int(choice.route.most_laps)))
     and tallies[0].bounds.high == act.clubs
     and tallies[1].bounds.low == act.clubs
 }
@@ -55,37 +55,37 @@ pub fn count(act: Act) -> Int {
 }
 
 // Returns the tallies that state the rules and the `want` lines.
-pub fn all(act: Act, open: [Choice]) -> List<Tally> {
-  proved require choices.are_for(act, open)
-  claim start_with_laps(act, open, result)
-  claim every each in result { each.is_sound(act, open) }
+pub fn all(act: Act, choices: [Choice]) -> List<Tally> {
+  proved require are_choices_for(act, choices)
+  claim start_with_laps(act, choices, result)
+  claim every each in result { each.is_sound(act, choices) }
 
-  var tallies = of_laps(act, open)
+  var tallies = of_laps(act, choices)
   for slot in 0..act.slot_count() {
-    tallies.push(of_throws_from(act, open, slot))
-    tallies.push(of_landings_on(act, open, slot))
+    tallies.push(of_throws_from(act, choices, slot))
+    tallies.push(of_landings_on(act, choices, slot))
   }
 
   for demand in act.demands {
-    if demand.goal is :want(want) { tallies.push(of_want(act, open, want)) }
+    if demand.goal is :want(want) { tallies.push(of_want(act, choices, want)) }
   }
 
   tallies
 }
 
-spec fn is_in_range(act: Act, open: [Choice], factors: [Int], low: Int?, high: Int?) -> Bool {
+spec fn is_in_range(act: Act, choices: [Choice], factors: [Int], low: Int?, high: Int?) -> Bool {
   every throws: List<Throw> {
     if rules.is_wanted(act, throws) {
-      (if low is some(least) { least <= weighted_sum(factors, columns_for(open, throws)) })
-        and (if high is some(most) { weighted_sum(factors, columns_for(open, throws)) <= most })
+      (if low is some(least) { least <= weighted_sum(factors, columns_for(choices, throws)) })
+        and (if high is some(most) { weighted_sum(factors, columns_for(choices, throws)) <= most })
     }
   }
 }
 
 // A bound that's left out is as wide as the factors allow.
-fn tally(act: Act, open: [Choice], factors: [Int], low: Int?, high: Int?) -> Tally {
-  proved require is_in_range(act, open, factors, low, high)
-  claim result.is_sound(act, open) and result.has_factors(factors)
+fn tally(act: Act, choices: [Choice], factors: [Int], low: Int?, high: Int?) -> Tally {
+  proved require is_in_range(act, choices, factors, low, high)
+  claim result.is_sound(act, choices) and result.has_factors(factors)
   claim (low is none or low == result.bounds.low) and (high is none or high == result.bounds.high)
 
   var terms = List<Term>(), least = 0, most = 0
@@ -95,7 +95,7 @@ fn tally(act: Act, open: [Choice], factors: [Int], low: Int?, high: Int?) -> Tal
     }
 
     invariant every throws: List<Throw> {
-      least <= weighted_sum(factors[..column], columns_for(open, throws)) <= most
+      least <= weighted_sum(factors[..column], columns_for(choices, throws)) <= most
     }
 
     if factor != 0 { terms.push(Term { column, factor }) }
@@ -110,82 +110,82 @@ fn one_if(condition: Bool) -> Int {
   if condition { 1 } else { 0 }
 }
 
-fn of_laps(act: Act, open: [Choice]) -> List<Tally> {
-  proved require choices.are_for(act, open)
-  claim start_with_laps(act, open, result)
-  claim every each in result { each.is_sound(act, open) }
+fn of_laps(act: Act, choices: [Choice]) -> List<Tally> {
+  proved require are_choices_for(act, choices)
+  claim start_with_laps(act, choices, result)
+  claim every each in result { each.is_sound(act, choices) }
 
-  fewest = open.map(choice => Int(choice.route.fewest_laps))
-  most = open.map(choice => Int(choice.route.most_laps))
+  fewest = choices.map(choice => Int(choice.route.fewest_laps))
+  most = choices.map(choice => Int(choice.route.most_laps))
   prove every throws: List<Throw> {
     if rules.is_wanted(act, throws) {
-      weighted_sum(fewest, columns_for(open, throws))
+      weighted_sum(fewest, columns_for(choices, throws))
         <= act.clubs
-        <= weighted_sum(most, columns_for(open, throws))
+        <= weighted_sum(most, columns_for(choices, throws))
     }
   } by {
-    if rules.is_wanted(act, throws) { laps_bracket_clubs(act, open, throws, []) }
+    if rules.is_wanted(act, throws) { laps_bracket_clubs(act, choices, throws, []) }
   }
 
-  [tally(act, open, fewest, none, act.clubs), tally(act, open, most, act.clubs, none)]
+  [tally(act, choices, fewest, none, act.clubs), tally(act, choices, most, act.clubs, none)]
 }
 
-fn of_throws_from(act: Act, open: [Choice], slot: Size) -> Tally {
-  proved require choices.are_for(act, open) and slot < rules.slot_count(act)
-  claim result.is_sound(act, open)
+fn of_throws_from(act: Act, choices: [Choice], slot: Size) -> Tally {
+  proved require are_choices_for(act, choices) and slot < rules.slot_count(act)
+  claim result.is_sound(act, choices)
 
-  factors = open.map(choice => one_if(choice.slot == slot))
-  proof slot_throws_once(act, open, factors, slot)
-  Tally { ..tally(act, open, factors, 1, 1), juggler: act.juggler_of(slot) }
+  factors = choices.map(choice => one_if(choice.slot == slot))
+  proof slot_throws_once(act, choices, factors, slot)
+  Tally { ..tally(act, choices, factors, 1, 1), juggler: act.juggler_of(slot) }
 }
 
-fn of_landings_on(act: Act, open: [Choice], slot: Size) -> Tally {
-  proved require choices.are_for(act, open) and slot < rules.slot_count(act)
-  claim result.is_sound(act, open)
+fn of_landings_on(act: Act, choices: [Choice], slot: Size) -> Tally {
+  proved require are_choices_for(act, choices) and slot < rules.slot_count(act)
+  claim result.is_sound(act, choices)
 
-  factors = open.map(choice => one_if(choice.route.landing == slot))
-  proof slot_is_landed_on_once(act, open, factors, slot)
-  Tally { ..tally(act, open, factors, 1, 1), juggler: act.juggler_of(slot) }
+  factors = choices.map(choice => one_if(choice.route.landing == slot))
+  proof slot_is_landed_on_once(act, choices, factors, slot)
+  Tally { ..tally(act, choices, factors, 1, 1), juggler: act.juggler_of(slot) }
 }
 
-fn of_want(act: Act, open: [Choice], want: Want) -> Tally {
-  proved require choices.are_for(act, open)
+fn of_want(act: Act, choices: [Choice], want: Want) -> Tally {
+  proved require are_choices_for(act, choices)
   proved require any demand in act.demands { demand.goal == :want(want) }
-  claim result.is_sound(act, open)
+  claim result.is_sound(act, choices)
 
   factors =
-    open.map(choice => one_if(demands.counts(act, want, choice.slot, choice.shortest_throw())))
-  proof want_is_met(act, open, factors, want)
-  Tally { ..tally(act, open, factors, want.fewest, want.most), juggler: want.juggler }
+    choices.map(choice => one_if(demands.counts(act, want, choice.slot, choice.shortest_throw())))
+  proof want_is_met(act, choices, factors, want)
+  Tally { ..tally(act, choices, factors, want.fewest, want.most), juggler: want.juggler }
 }
 
 // For `together`, some pass has to go from the one side to the other.
-pub fn of_crossings(act: Act, open: [Choice], sides: [Bool]) -> Tally {
-  proved require choices.are_for(act, open) and rules.is_split(act, sides)
+pub fn of_crossings(act: Act, choices: [Choice], sides: [Bool]) -> Tally {
+  proved require are_choices_for(act, choices) and rules.is_split(act, sides)
   proved require any demand in act.demands { demand.goal is :together }
-  claim result.is_sound(act, open)
+  claim result.is_sound(act, choices)
 
   factors =
-    open.map(choice => one_if(sides[choice.thrower(act)] and not sides[choice.catcher(act)]))
-  proof some_pass_leaves(act, open, factors, sides)
-  tally(act, open, factors, 1, none)
+    choices.map(choice => one_if(sides[choice.thrower(act)] and not sides[choice.catcher(act)]))
+  proof some_pass_leaves(act, choices, factors, sides)
+  tally(act, choices, factors, 1, none)
 }
 
 // Most of these rule nothing out by their bounds, but they have to be whole numbers. When the
 // demands call for half a club, half a pass or half a 4, the solver sees it here, without trying
 // each place for it.
-pub fn revealing(act: Act, open: [Choice]) -> List<Tally> {
-  proved require choices.are_for(act, open)
-  claim every each in result { each.is_sound(act, open) }
+pub fn revealing(act: Act, choices: [Choice]) -> List<Tally> {
+  proved require are_choices_for(act, choices)
+  claim every each in result { each.is_sound(act, choices) }
 
-  var durations = open.map(choice => choice.duration(act)).sorted()
+  var durations = choices.map(choice => choice.duration(act)).sorted()
   durations.dedup()
   durations.truncate(tallied_durations)
   var tallies =
-    durations.map(ticks => unbounded(act, open, choice => one_if(choice.duration(act) == ticks)))
+    durations.map(ticks => unbounded(act, choices, choice => one_if(choice.duration(act) == ticks)))
   for juggler in 0..act.jugglers.size {
-    tallies.push(Tally { ..of_passes_by(act, open, juggler), priority: :gate, juggler })
-    for each in of_laps_and_durations(act, open, juggler, durations) {
+    tallies.push(Tally { ..of_passes_by(act, choices, juggler), priority: :gate, juggler })
+    for each in of_laps_and_durations(act, choices, juggler, durations) {
       tallies.push(Tally { ..each, juggler })
     }
   }
@@ -193,34 +193,39 @@ pub fn revealing(act: Act, open: [Choice]) -> List<Tally> {
   tallies
 }
 
-fn of_passes_by(act: Act, open: [Choice], juggler: Size) -> Tally {
-  proved require choices.are_for(act, open) and juggler < act.jugglers.size
-  claim result.is_sound(act, open)
+fn of_passes_by(act: Act, choices: [Choice], juggler: Size) -> Tally {
+  proved require are_choices_for(act, choices) and juggler < act.jugglers.size
+  claim result.is_sound(act, choices)
 
   // Left to the wider splits, `together` would be met by half a pass from each juggler.
   if act.jugglers.size > 1 and act.demands.any(demand => demand.goal is :together) {
-    return of_crossings(act, open, List.filled_by(act.jugglers.size, other => other == juggler))
+    return of_crossings(act, choices, List.filled_by(act.jugglers.size, other => other == juggler))
   }
 
   unbounded(
     act,
-    open,
+    choices,
     choice => one_if(choice.thrower(act) == juggler and choice.catcher(act) != juggler),
   )
 }
 
 // The laps that a juggler catches are the clubs that they start with.
-fn of_laps_and_durations(act: Act, open: [Choice], juggler: Size, durations: [Int]) -> List<Tally> {
-  claim every each in result { each.is_sound(act, open) }
+fn of_laps_and_durations(
+  act: Act,
+  choices: [Choice],
+  juggler: Size,
+  durations: [Int],
+) -> List<Tally> {
+  claim every each in result { each.is_sound(act, choices) }
 
   thrown = unbounded(
     act,
-    open,
+    choices,
     choice => one_if(choice.thrower(act) == juggler) * choice.route.fewest_laps,
   )
   caught = unbounded(
     act,
-    open,
+    choices,
     choice => one_if(choice.catcher(act) == juggler) * choice.route.fewest_laps,
   )
   var tallies: List<Tally> = [
@@ -231,7 +236,7 @@ fn of_laps_and_durations(act: Act, open: [Choice], juggler: Size, durations: [In
     tallies.push(
       unbounded(
         act,
-        open,
+        choices,
         choice => one_if(choice.thrower(act) == juggler and choice.duration(act) == ticks),
       )
     )
@@ -240,8 +245,8 @@ fn of_laps_and_durations(act: Act, open: [Choice], juggler: Size, durations: [In
   tallies
 }
 
-fn unbounded(act: Act, open: [Choice], factor: fn(Choice) -> Int) -> Tally {
-  claim result.is_sound(act, open)
+fn unbounded(act: Act, choices: [Choice], factor: fn(Choice) -> Int) -> Tally {
+  claim result.is_sound(act, choices)
 
-  tally(act, open, open.map(factor), none, none)
+  tally(act, choices, choices.map(factor), none, none)
 }

@@ -52,8 +52,8 @@ spec fn Stride.explains_swap(self, from: Int, to: Int, extra_laps: Int) -> Bool 
 }
 
 spec fn Stride.explains(self, swaps: [List<Swap>]) -> Bool {
-  every from, choices in swaps {
-    every swap in choices { @explains_swap(from, swap.landing, swap.extra_laps) }
+  every from, freeing in swaps {
+    every swap in freeing { @explains_swap(from, swap.landing, swap.extra_laps) }
   }
 }
 

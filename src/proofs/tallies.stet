@@ -2,56 +2,72 @@
 part of tallies
 
 // Each choice that the throws make is worth the amount for its slot.
-spec fn worth(open: [Choice], throws: [Throw], amounts: [Int]) -> Int {
-  open.sum(choice => if choice.is_made_by(throws) { amounts.get(choice.slot) else 0 } else { 0 })
+spec fn worth(choices: [Choice], throws: [Throw], amounts: [Int]) -> Int {
+  choices.sum(choice => if choice.is_made_by(throws) { amounts.get(choice.slot) else 0 } else { 0 })
 }
 
-proof fn last_amount_adds(open: [Choice], throws: [Throw], amounts: [Int]) {
+proof fn last_amount_adds(choices: [Choice], throws: [Throw], amounts: [Int]) {
   require 0 < amounts.size <= throws.size
 
   spec slot = amounts.size - 1
-  claim worth(open, throws, amounts)
-    == worth(open, throws, amounts[..slot])
-      + amounts[slot] * open.count(choice => choice.covers(slot, throws[slot]))
+  claim worth(choices, throws, amounts)
+    == worth(choices, throws, amounts[..slot])
+      + amounts[slot] * choices.count(choice => choice.covers(slot, throws[slot]))
 
-  if open.size > 0 { last_amount_adds(open[..open.size - 1], throws, amounts) }
+  if choices.size > 0 {
+    last_amount_adds(choices[..choices.size - 1], throws, amounts)
+  }
 }
 
 // A completion makes one choice in each slot.
-proof fn worth_is_total(act: Act, open: [Choice], throws: [Throw], amounts: [Int]) {
-  require choices.are_for(act, open), rules.is_completion(act, throws), amounts.size <= throws.size
-  claim worth(open, throws, amounts) == amounts.sum()
+proof fn worth_is_total(act: Act, choices: [Choice], throws: [Throw], amounts: [Int]) {
+  require are_choices_for(act, choices),
+    rules.is_completion(act, throws),
+    amounts.size <= throws.size
+  claim worth(choices, throws, amounts) == amounts.sum()
 
   if amounts.size == 0 { return }
   slot = amounts.size - 1
   theorems.completion_lands_apart(act, throws)
   prove routes.is_useful(act, slot, throws[slot])
-  last_amount_adds(open, throws, amounts)
-  worth_is_total(act, open, throws, amounts[..slot])
+  last_amount_adds(choices, throws, amounts)
+  worth_is_total(act, choices, throws, amounts[..slot])
 }
 
-spec fn stand_for(open: [Choice], throws: [Throw], factors: [Int], amounts: [Int]) -> Bool {
-  factors.size == open.size and amounts.size == throws.size and every column, choice in open {
+spec fn stand_for(choices: [Choice], throws: [Throw], factors: [Int], amounts: [Int]) -> Bool {
+  factors.size == choices.size and amounts.size == throws.size and every column, choice in choices {
     if choice.is_made_by(throws) { factors[column] == amounts[choice.slot] }
   }
 }
 
-proof fn sum_is_worth(open: [Choice], throws: [Throw], factors: [Int], amounts: [Int], end: Int) {
-  require stand_for(open, throws, factors, amounts), 0 <= end <= open.size
-  claim weighted_sum(factors[..end], columns_for(open, throws))
-    == worth(open[..end], throws, amounts)
+proof fn sum_is_worth(
+  choices: [Choice],
+  throws: [Throw],
+  factors: [Int],
+  amounts: [Int],
+  end: Int,
+) {
+  require stand_for(choices, throws, factors, amounts), 0 <= end <= choices.size
+  claim weighted_sum(factors[..end], columns_for(choices, throws))
+    == worth(choices[..end], throws, amounts)
 
-  if end > 0 { sum_is_worth(open, throws, factors, amounts, end - 1) }
+  if end > 0 { sum_is_worth(choices, throws, factors, amounts, end - 1) }
 }
 
 // So a sum over the choices is a sum over the slots.
-proof fn sum_by_slots(act: Act, open: [Choice], throws: [Throw], factors: [Int], amounts: [Int]) {
-  require choices.are_for(act, open), rules.is_completion(act, throws)
-  require stand_for(open, throws, factors, amounts)
-  claim weighted_sum(factors, columns_for(open, throws)) == amounts.sum()
+proof fn sum_by_slots(
+  act: Act,
+  choices: [Choice],
+  throws: [Throw],
+  factors: [Int],
+  amounts: [Int],
+) {
+  require are_choices_for(act, choices), rules.is_completion(act, throws)
+  require stand_for(choices, throws, factors, amounts)
+  claim weighted_sum(factors, columns_for(choices, throws)) == amounts.sum()
 
-  sum_is_worth(open, throws, factors, amounts, open.size)
-  worth_is_total(act, open, throws, amounts)
+  sum_is_worth(choices, throws, factors, amounts, choices.size)
+  worth_is_total(act, choices, throws, amounts)
 }
 
 proof fn one_place_counts(size: Int, at: Int) {
@@ -62,51 +78,55 @@ proof fn one_place_counts(size: Int, at: Int) {
   if size > 0 { one_place_counts(size - 1, at) }
 }
 
-proof fn slot_throws_once(act: Act, open: [Choice], factors: [Int], slot: Int) {
-  require choices.are_for(act, open), 0 <= slot < rules.slot_count(act), factors.size == open.size
-  require every column, choice in open {
+proof fn slot_throws_once(act: Act, choices: [Choice], factors: [Int], slot: Int) {
+  require are_choices_for(act, choices),
+    0 <= slot < rules.slot_count(act),
+    factors.size == choices.size
+  require every column, choice in choices {
     factors[column] == if choice.slot == slot { 1 } else { 0 }
   }
 
-  claim is_in_range(act, open, factors, 1, 1)
+  claim is_in_range(act, choices, factors, 1, 1)
 
   prove every throws: List<Throw> {
-    if rules.is_wanted(act, throws) { weighted_sum(factors, columns_for(open, throws)) == 1 }
+    if rules.is_wanted(act, throws) { weighted_sum(factors, columns_for(choices, throws)) == 1 }
   } by {
     if rules.is_wanted(act, throws) {
       amounts = range_list(0, throws.size).map(each => if each == slot { 1 } else { 0 })
-      sum_by_slots(act, open, throws, factors, amounts)
+      sum_by_slots(act, choices, throws, factors, amounts)
       one_place_counts(throws.size, slot)
     }
   }
 }
 
-proof fn slot_is_landed_on_once(act: Act, open: [Choice], factors: [Int], slot: Int) {
-  require choices.are_for(act, open), 0 <= slot < rules.slot_count(act), factors.size == open.size
-  require every column, choice in open {
+proof fn slot_is_landed_on_once(act: Act, choices: [Choice], factors: [Int], slot: Int) {
+  require are_choices_for(act, choices),
+    0 <= slot < rules.slot_count(act),
+    factors.size == choices.size
+  require every column, choice in choices {
     factors[column] == if choice.route.landing == slot { 1 } else { 0 }
   }
 
-  claim is_in_range(act, open, factors, 1, 1)
+  claim is_in_range(act, choices, factors, 1, 1)
 
   prove every throws: List<Throw> {
-    if rules.is_wanted(act, throws) { weighted_sum(factors, columns_for(open, throws)) == 1 }
+    if rules.is_wanted(act, throws) { weighted_sum(factors, columns_for(choices, throws)) == 1 }
   } by {
     if rules.is_wanted(act, throws) {
       theorems.completion_lands_apart(act, throws)
       pigeonhole_in_range(throws, throw => throw.landing, 0, throws.size)
       if throws.find_where(throw => throw.landing == slot) is some(source) {
         amounts = range_list(0, throws.size).map(each => if each == source { 1 } else { 0 })
-        sum_by_slots(act, open, throws, factors, amounts)
+        sum_by_slots(act, choices, throws, factors, amounts)
       }
     }
   }
 }
 
-proof fn want_is_met(act: Act, open: [Choice], factors: [Int], want: Want) {
-  require choices.are_for(act, open), factors.size == open.size
+proof fn want_is_met(act: Act, choices: [Choice], factors: [Int], want: Want) {
+  require are_choices_for(act, choices), factors.size == choices.size
   require any demand in act.demands { demand.goal == :want(want) }
-  require every column, choice in open {
+  require every column, choice in choices {
     factors[column]
       == if rules.is_counted(act, want, choice.slot, Throw {
         landing: choice.route.landing,
@@ -118,19 +138,19 @@ proof fn want_is_met(act: Act, open: [Choice], factors: [Int], want: Want) {
       }
   }
 
-  claim is_in_range(act, open, factors, want.fewest, want.most)
+  claim is_in_range(act, choices, factors, want.fewest, want.most)
 
-  prove every choice in open { choice.is_undivided_by(act, want) }
+  prove every choice in choices { choice.is_undivided_by(act, want) }
   prove every throws: List<Throw> {
     if rules.is_wanted(act, throws) {
-      weighted_sum(factors, columns_for(open, throws))
+      weighted_sum(factors, columns_for(choices, throws))
         == range_list(0, throws.size).count(slot => rules.is_counted(act, want, slot, throws[slot]))
     }
   } by {
     if rules.is_wanted(act, throws) {
       amounts = range_list(0, throws.size)
         .map(slot => if rules.is_counted(act, want, slot, throws[slot]) { 1 } else { 0 })
-      sum_by_slots(act, open, throws, factors, amounts)
+      sum_by_slots(act, choices, throws, factors, amounts)
     }
   }
 }
@@ -144,21 +164,21 @@ spec fn leavers(act: Act, sides: [Bool], throws: [Throw]) -> [Int] {
     .map(slot => max(side_of(act, sides, slot) - side_of(act, sides, throws[slot].landing), 0))
 }
 
-proof fn some_pass_leaves(act: Act, open: [Choice], factors: [Int], sides: [Bool]) {
-  require choices.are_for(act, open), rules.is_split(act, sides), factors.size == open.size
+proof fn some_pass_leaves(act: Act, choices: [Choice], factors: [Int], sides: [Bool]) {
+  require are_choices_for(act, choices), rules.is_split(act, sides), factors.size == choices.size
   require any demand in act.demands { demand.goal is :together }
-  require every column, choice in open {
+  require every column, choice in choices {
     factors[column]
       == max(side_of(act, sides, choice.slot) - side_of(act, sides, choice.route.landing), 0)
   }
 
-  claim is_in_range(act, open, factors, 1, none)
+  claim is_in_range(act, choices, factors, 1, none)
 
   prove every throws: List<Throw> {
-    if rules.is_wanted(act, throws) { weighted_sum(factors, columns_for(open, throws)) >= 1 }
+    if rules.is_wanted(act, throws) { weighted_sum(factors, columns_for(choices, throws)) >= 1 }
   } by {
     if rules.is_wanted(act, throws) {
-      sum_by_slots(act, open, throws, factors, leavers(act, sides, throws))
+      sum_by_slots(act, choices, throws, factors, leavers(act, sides, throws))
       crossing_is_paid_back(act, sides, throws)
     }
   }
@@ -205,49 +225,49 @@ proof fn crossings_add_up(
 }
 
 // How many laps the path takes beyond the fewest that its choices could.
-pub spec fn laps_over_fewest(open: [Choice], path: [Throw]) -> Int {
-  open.sum(choice => if choice.is_made_by(path) {
+pub spec fn laps_over_fewest(choices: [Choice], path: [Throw]) -> Int {
+  choices.sum(choice => if choice.is_made_by(path) {
     path[choice.slot].laps - choice.route.fewest_laps
   } else {
     0
   })
 }
 
-pub spec fn laps_under_most(open: [Choice], path: [Throw]) -> Int {
-  open.sum(choice => if choice.is_made_by(path) {
+pub spec fn laps_under_most(choices: [Choice], path: [Throw]) -> Int {
+  choices.sum(choice => if choice.is_made_by(path) {
     choice.route.most_laps - path[choice.slot].laps
   } else {
     0
   })
 }
 
-pub proof fn laps_bracket_clubs(act: Act, open: [Choice], throws: [Throw], path: [Throw]) {
-  require choices.are_for(act, open), rules.is_completion(act, throws), path.is_prefix_of(throws)
+pub proof fn laps_bracket_clubs(act: Act, choices: [Choice], throws: [Throw], path: [Throw]) {
+  require are_choices_for(act, choices), rules.is_completion(act, throws), path.is_prefix_of(throws)
 
-  spec columns = columns_for(open, throws)
-  claim weighted_sum(open.map(choice => Int(choice.route.fewest_laps)), columns)
-      + laps_over_fewest(open, path)
+  spec columns = columns_for(choices, throws)
+  claim weighted_sum(choices.map(choice => Int(choice.route.fewest_laps)), columns)
+      + laps_over_fewest(choices, path)
     <= act.clubs
-  claim weighted_sum(open.map(choice => Int(choice.route.most_laps)), columns)
-      - laps_under_most(open, path)
+  claim weighted_sum(choices.map(choice => Int(choice.route.most_laps)), columns)
+      - laps_under_most(choices, path)
     >= act.clubs
 
   theorems.completion_lands_apart(act, throws)
-  laps_bracket_worth(open, throws, path, open.size)
-  worth_is_total(act, open, throws, throws.map(throw => Int(throw.laps)))
+  laps_bracket_worth(choices, throws, path, choices.size)
+  worth_is_total(act, choices, throws, throws.map(throw => Int(throw.laps)))
 }
 
-proof fn laps_bracket_worth(open: [Choice], throws: [Throw], path: [Throw], end: Int) {
-  require path.is_prefix_of(throws), 0 <= end <= open.size
+proof fn laps_bracket_worth(choices: [Choice], throws: [Throw], path: [Throw], end: Int) {
+  require path.is_prefix_of(throws), 0 <= end <= choices.size
 
-  spec columns = columns_for(open, throws)
-  spec laps = worth(open[..end], throws, throws.map(throw => Int(throw.laps)))
-  claim weighted_sum(open.map(choice => Int(choice.route.fewest_laps))[..end], columns)
-      + laps_over_fewest(open[..end], path)
+  spec columns = columns_for(choices, throws)
+  spec laps = worth(choices[..end], throws, throws.map(throw => Int(throw.laps)))
+  claim weighted_sum(choices.map(choice => Int(choice.route.fewest_laps))[..end], columns)
+      + laps_over_fewest(choices[..end], path)
     <= laps
-  claim weighted_sum(open.map(choice => Int(choice.route.most_laps))[..end], columns)
-      - laps_under_most(open[..end], path)
+  claim weighted_sum(choices.map(choice => Int(choice.route.most_laps))[..end], columns)
+      - laps_under_most(choices[..end], path)
     >= laps
 
-  if end > 0 { laps_bracket_worth(open, throws, path, end - 1) }
+  if end > 0 { laps_bracket_worth(choices, throws, path, end - 1) }
 }
