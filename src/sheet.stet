@@ -235,18 +235,25 @@ fn Context.offset(self, line: Line) -> Ticks {
   offset
 }
 
-// Reads `2..4`, `2..`, `..4` or `3`.
-fn Line.range(self, text: Str, read_end: fn(Str) -> Ticks fails Mistake) -> Span {
+// Reads `2..4`, `2..`, `..4` or `3`, and returns its ends. One that's left open is none.
+fn Line.range<T: Ordered + Copy>(
+  self,
+  text: Str,
+  read_end: fn(Str) -> T fails Mistake,
+) -> (T?, T?) {
   ends = text.split_text("..")
   if ends.size > 2 { fail @mistake("`{text}` isn't a range such as 2..4") }
   (first, last) = (ends[0], ends[ends.size - 1])
-  low: Ticks? = if first == "" { none } else { read_end(first) }
-  high: Ticks? = if last == "" { none } else { read_end(last) }
+  low: T? = if first == "" { none } else { read_end(first) }
+  high: T? = if last == "" { none } else { read_end(last) }
   if low is some(a) and high is some(b) and a > b { fail @mistake("`{text}` runs backward") }
-  Span { low, high }
+  (low, high)
 }
 
-fn Context.span(self, line: Line, text: Str) -> Span { line.range(text, end => @ticks(line, end)) }
+fn Context.span(self, line: Line, text: Str) -> Span {
+  (low, high) = line.range(text, end => @ticks(line, end))
+  Span { low, high }
+}
 
 fn Context.wish(self, line: Line, word: Str, thrower: Size) -> Wish {
   (number, suffix) = line.split_throw(word)
@@ -278,8 +285,8 @@ fn Context.want(self, line: Line, juggler: Size) -> Want {
     else => fail line.not_a_want()
   }
 
-  counts = line.range(how_many, end => line.count(end))
-  Want { juggler, fewest: counts.low else 0, most: counts.high, kind, durations }
+  (fewest, most) = line.range(how_many, end => line.count(end))
+  Want { juggler, fewest: fewest else 0, most, kind, durations }
 }
 
 fn Line.not_a_want(self) -> Mistake {
@@ -289,7 +296,7 @@ fn Line.not_a_want(self) -> Mistake {
   )
 }
 
-fn Line.count(self, text: Str) -> Ticks {
+fn Line.count(self, text: Str) -> Size {
   if text.parse_digits(10) is some(number) and number <= max_count { return Int(number) }
   fail @mistake("`{text}` isn't a whole number up to 1,000,000")
 }
