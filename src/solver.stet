@@ -5,7 +5,7 @@
 // keeps one juggler's trouble from being found again for each way that the others can throw.
 part proofs/solver
 
-import ./lessons { Limit }
+import ./lessons { Condition }
 import ./simplex { Bounds, Simplex, Term }
 
 pub type Answer = solved(columns: List<Int>) | impossible | unknown
@@ -19,8 +19,8 @@ pub table Priority | weight: F64 {
   gate             | 100.0
 }
 
-// The bounds of a branch that's refuted keep all of its lesson's limits.
-type Finding = solved(columns: List<Int>) | refuted(lesson: List<Limit>) | unknown
+// The bounds of a branch that's refuted keep all of its lesson's conditions.
+type Finding = solved(columns: List<Int>) | refuted(lesson: List<Condition>) | unknown
 
 const first_patience = 5
 const tolerance = 1e-5  // A value that's this near a whole number is taken for it.
@@ -40,7 +40,7 @@ pub type Solver {
   pub readonly widest: List<Bounds>,  // for each variable
   priorities: List<Priority>,
   simplex: Simplex,
-  lessons: List<List<Limit>> = [],
+  lessons: List<List<Condition>> = [],
   blame: List<F64>,    // for each variable, how often it's been in a lesson lately
   patience: Int = 0,   // how many dead ends this try may meet
   dead_ends: Int = 0,  // how many it has met
@@ -68,10 +68,10 @@ spec fn values_of(rows: [List<Term>], columns: [Int]) -> [Int] {
   columns + rows.map(terms => row_sum(terms, columns))
 }
 
-spec fn is_lesson(rows: [List<Term>], widest: [Bounds], limits: [Limit]) -> Bool {
+spec fn is_lesson(rows: [List<Term>], widest: [Bounds], conditions: [Condition]) -> Bool {
   every columns: List<Int> {
     if is_solution(rows, widest, columns) {
-      not lessons.all_allow(limits, values_of(rows, columns))
+      not lessons.all_allow(conditions, values_of(rows, columns))
     }
   }
 }
@@ -107,7 +107,7 @@ pub fn Solver.new(rows: [List<Term>], widest: [Bounds], priorities: [Priority]) 
   }
 }
 
-// Takes bounds for each variable. If there's a limit on the tries, it gives up after that many.
+// Takes bounds for each variable. It gives up after `most_tries`, if that's given.
 pub fn Solver.solve(edit self, take bounds: List<Bounds>, most_tries: Int? = none) -> Answer {
   require bounds.size == @widest.size and every variable, each in bounds {
     @widest[variable].low <= each.low and each.high <= @widest[variable].high
@@ -147,18 +147,19 @@ pub fn Solver.study(edit self, bounds: [Bounds], own_rows: [Size]) {
   shut[gate].high = 0
   for is_upper in [false, true] {
     found = alone.end_of_range(shut, sum, is_upper) else continue
-    lesson = found.map(limit => Limit { ..limit, variable: variables[limit.variable] })
+    lesson =
+      found.map(condition => Condition { ..condition, variable: variables[condition.variable] })
     if not @lessons.has(lesson) { @learn(lesson) }
   }
 }
 
-// Limits the variable to less, or to more, than each solution has, until there's a lesson.
+// Holds the variable to less, or to more, than each solution has, until there's a lesson.
 fn Solver.end_of_range(
   edit self,
   take bounds: List<Bounds>,
   variable: Size,
   is_upper: Bool,
-) -> List<Limit>? {
+) -> List<Condition>? {
   claim @has_problem_of(old self)
   claim if result is some(lesson) { is_lesson(@rows, @widest, lesson) }
 
@@ -171,7 +172,8 @@ fn Solver.end_of_range(
 
     whole = bounds[variable]
     value = try @simplex.values[variable].round().to_int(whole.low, whole.high)
-    bounds[variable] = Limit { variable, is_upper: not is_upper, value }.opposite().narrow(whole)
+    bounds[variable] =
+      Condition { variable, is_upper: not is_upper, value }.opposite().narrow(whole)
     if bounds[variable].low > bounds[variable].high { break }
   }
 
@@ -206,7 +208,8 @@ fn Solver.branch(edit self, edit bounds: List<Bounds>) -> Finding {
   claim @is_right(result, bounds)
 
   if lessons.closest(@lessons, bounds) is some(lesson) {
-    last = lesson.first_where(limit => not limit.is_kept_by(bounds)) else return :refuted(lesson)
+    last =
+      lesson.first_where(condition => not condition.is_kept_by(bounds)) else return :refuted(lesson)
     return @branch_beyond(edit bounds, last, lesson, false)
   }
 
@@ -230,11 +233,11 @@ fn Solver.branch(edit self, edit bounds: List<Bounds>) -> Finding {
   :refuted(lesson) = finding else return finding
 
   // If the split wasn't to blame, its other half would fail for the same reason.
-  if not lesson.any(limit => split.implies(limit)) { return finding }
+  if not lesson.any(condition => split.implies(condition)) { return finding }
   @branch_beyond(edit bounds, split, lesson, true)
 }
 
-fn Solver.branch_within(edit self, edit bounds: List<Bounds>, split: Limit) -> Finding {
+fn Solver.branch_within(edit self, edit bounds: List<Bounds>, split: Condition) -> Finding {
   claim @has_problem_of(old self) and bounds == old bounds
   claim @is_right(result, bounds.with_item_at(split.variable, split.narrow(bounds[split.variable])))
 
@@ -250,29 +253,32 @@ fn Solver.branch_within(edit self, edit bounds: List<Bounds>, split: Limit) -> F
 fn Solver.branch_beyond(
   edit self,
   edit bounds: List<Bounds>,
-  split: Limit,
-  lesson: [Limit],
+  split: Condition,
+  lesson: [Condition],
   is_new: Bool,
 ) -> Finding {
   proved require is_lesson(@rows, @widest, lesson)
-  proved require every limit in lesson { limit.follows_from(bounds) or split.implies(limit) }
+  proved require every condition in lesson {
+    condition.follows_from(bounds) or split.implies(condition)
+  }
+
   claim @has_problem_of(old self) and bounds == old bounds
   claim @is_right(result, bounds)
 
   rest = split.opposite()
   finding = @branch_within(edit bounds, rest)
   :refuted(other) = finding else return finding
-  if not other.any(limit => rest.implies(limit)) { return finding }
+  if not other.any(condition => rest.implies(condition)) { return finding }
   both = lessons.joined(split, lesson, other)
   if is_new { @learn(both) }
   :refuted(both)
 }
 
-fn Solver.learn(edit self, lesson: [Limit]) {
+fn Solver.learn(edit self, lesson: [Condition]) {
   proved require is_lesson(@rows, @widest, lesson)
   claim @has_problem_of(old self)
 
-  for limit in lesson { @blame[limit.variable] += 1.0 }
+  for condition in lesson { @blame[condition.variable] += 1.0 }
 
   if lesson.size > max_lesson_size { return }
   if @lessons.size == max_lessons {
@@ -284,14 +290,14 @@ fn Solver.learn(edit self, lesson: [Limit]) {
 }
 
 // Returns none if the weights don't refute the bounds after all.
-fn Solver.lesson_from(self, bounds: [Bounds], weights: [Int]) -> List<Limit>? {
+fn Solver.lesson_from(self, bounds: [Bounds], weights: [Int]) -> List<Condition>? {
   claim if result is some(lesson) {
     is_lesson(@rows, @widest, lesson) and lessons.all_follow(lesson, bounds)
   }
 
-  lesson = @limits_to_blame(bounds, weights)
+  lesson = @conditions_to_blame(bounds, weights)
   var narrowed = copy @widest
-  for done, limit in lesson {
+  for done, condition in lesson {
     invariant narrowed.size == @widest.size and every columns: List<Int> {
       if is_solution(@rows, @widest, columns)
           and lessons.all_allow(lesson[..done], values_of(@rows, columns)) {
@@ -299,7 +305,7 @@ fn Solver.lesson_from(self, bounds: [Bounds], weights: [Int]) -> List<Limit>? {
       }
     }
 
-    narrowed[limit.variable] = limit.narrow(narrowed[limit.variable])
+    narrowed[condition.variable] = condition.narrow(narrowed[condition.variable])
   }
 
   if refutes(@rows, narrowed, weights) { lesson } else { none }
@@ -307,7 +313,7 @@ fn Solver.lesson_from(self, bounds: [Bounds], weights: [Int]) -> List<Limit>? {
 
 // The rows, each times its weight, less their sums, add up to 0. The bounds keep that total below
 // 0, so this widens those that matter least, for as long as it stays there, and returns the rest.
-fn Solver.limits_to_blame(self, bounds: [Bounds], weights: [Int]) -> List<Limit> {
+fn Solver.conditions_to_blame(self, bounds: [Bounds], weights: [Int]) -> List<Condition> {
   claim lessons.all_follow(result, bounds)
 
   var factors = List.filled(@column_count, 0)
@@ -316,7 +322,7 @@ fn Solver.limits_to_blame(self, bounds: [Bounds], weights: [Int]) -> List<Limit>
   }
 
   factors.append(weights.map(weight => -weight))
-  var narrowed = List<(i128, Limit)>()
+  var narrowed = List<(i128, Condition)>()
   for variable, factor in factors {
     invariant every entry in narrowed { entry.1.follows_from(bounds) }
 
@@ -329,17 +335,17 @@ fn Solver.limits_to_blame(self, bounds: [Bounds], weights: [Int]) -> List<Limit>
     }
 
     if factor != 0 and room > 0 {
-      narrowed.push((i128(factor.abs()) * room, Limit { variable, is_upper, value }))
+      narrowed.push((i128(factor.abs()) * room, Condition { variable, is_upper, value }))
     }
   }
 
   narrowed.sort_by(((rise, _)) => rise)
-  var total = greatest_sum(factors, bounds), blamed = List<Limit>()
-  for (rise, limit) in narrowed {
-    if total + rise < 0 { total += rise } else { blamed.push(limit) }
+  var total = greatest_sum(factors, bounds), blamed = List<Condition>()
+  for (rise, condition) in narrowed {
+    if total + rise < 0 { total += rise } else { blamed.push(condition) }
   }
 
-  blamed.sorted_by(limit => -limit.variable)
+  blamed.sorted_by(condition => -condition.variable)
 }
 
 // A variable that's been blamed before is likely to be near the trouble again.
@@ -365,9 +371,9 @@ fn Solver.variable_to_split(self) -> Size? {
   best
 }
 
-// Returns a limit that holds a gate at 0, where it happens to be. The lessons then name the gate,
-// in place of whatever else kept it there.
-fn Solver.gate_to_shut(self, bounds: [Bounds]) -> Limit? {
+// Returns a condition that holds a gate at 0, where it happens to be. The lessons then name the
+// gate, in place of whatever else kept it there.
+fn Solver.gate_to_shut(self, bounds: [Bounds]) -> Condition? {
   if not @may_split_sums() { return none }
   var at_zero = List<Size>()
   for variable in @column_count..bounds.size {
@@ -378,16 +384,20 @@ fn Solver.gate_to_shut(self, bounds: [Bounds]) -> Limit? {
     }
   }
 
-  Limit { variable: try at_zero.max_by(variable => @urgency(variable)), is_upper: true, value: 0 }
+  Condition {
+    variable: try at_zero.max_by(variable => @urgency(variable)),
+    is_upper: true,
+    value: 0,
+  }
 }
 
 // Says whether a gate could be either shut or open.
 fn is_ajar(bounds: Bounds) -> Bool { bounds.low == 0 and bounds.high > 0 }
 
 // Most columns end up at 0, so raising one settles much more than lowering it.
-fn Solver.half_to_try(self, variable: Size, whole: Bounds) -> Limit? {
+fn Solver.half_to_try(self, variable: Size, whole: Bounds) -> Condition? {
   value = @simplex.values[variable]
-  lower = Limit {
+  lower = Condition {
     variable,
     is_upper: true,
     value: try value.floor().to_int(whole.low, whole.high - 1),

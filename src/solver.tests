@@ -56,8 +56,8 @@ test "what it learns under some bounds never costs it a solution under others" (
 
   for lesson in solver.lessons.first_items(20) {
     var bounds = copy solver.widest
-    for limit in lesson {
-      bounds[limit.variable] = limit.narrow(bounds[limit.variable])
+    for condition in lesson {
+      bounds[condition.variable] = condition.narrow(bounds[condition.variable])
     }
 
     expect not has_solution(6, rows, bounds)
