@@ -2,7 +2,7 @@
 //
 // A lesson is a few conditions that no solution keeps all at once. The fewer they are, the more
 // branches it rules out.
-import ./simplex { Bounds }
+import ./linear { Bounds, Term, is_solution, values_of }
 
 // A variable is at most some value, or else at least that value.
 pub data Condition { variable: Size, is_upper: Bool, value: Int }
@@ -14,6 +14,12 @@ pub spec fn Condition.allows(self, values: [Int]) -> Bool {
 
 pub spec fn all_allow(conditions: [Condition], values: [Int]) -> Bool {
   every condition in conditions { condition.allows(values) }
+}
+
+pub spec fn is_lesson(rows: [List<Term>], widest: [Bounds], conditions: [Condition]) -> Bool {
+  every columns: List<Int> {
+    if is_solution(rows, widest, columns) { not all_allow(conditions, values_of(rows, columns)) }
+  }
 }
 
 pub spec fn Condition.follows_from(self, bounds: [Bounds]) -> Bool {

@@ -6,8 +6,8 @@
 import ./act { Act, Throw }
 import ./choices { Choice, are_choices_for }
 import ./demands
+import ./linear { Bounds }
 import ./rules
-import ./simplex { Bounds }
 import ./solver { Solver }
 import ./tallies { Tally, columns_for }
 
@@ -108,7 +108,7 @@ fn Planner.study_jugglers(edit self, bounds: [Bounds]) {
 fn Planner.bounds_after(self, path: [Throw]) -> List<Bounds> {
   claim every throws: List<Throw> {
     if rules.is_wanted(@act, throws) and path.is_prefix_of(throws) {
-      solver.is_solution(@solver.rows, result, columns_for(@choices, throws))
+      linear.is_solution(@solver.rows, result, columns_for(@choices, throws))
     }
   }
 
@@ -146,7 +146,7 @@ fn Planner.bounds_after(self, path: [Throw]) -> List<Bounds> {
   prove every throws: List<Throw> {
     if rules.is_wanted(@act, throws) and path.is_prefix_of(throws) {
       every row, each in @tallies {
-        solver.holds(row_bounds[row], solver.row_sum(each.terms, columns_for(@choices, throws)))
+        linear.holds(row_bounds[row], linear.row_sum(each.terms, columns_for(@choices, throws)))
       }
     }
   } by {

@@ -3,9 +3,7 @@
 // This is the dual simplex method, and each call starts from where the last one ended, so a small
 // change to the bounds takes only a few pivots. It uses floats, so its answers are only proposals.
 import random
-
-pub data Term { column: Size, factor: Int }
-pub data Bounds { low: Int, high: Int }
+import ./linear { Bounds, Term }
 
 // With `out_of_bounds`, the rows' bounds, times these weights, add up to more than the columns
 // can give.

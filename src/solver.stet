@@ -5,8 +5,9 @@
 // keeps one juggler's trouble from being found again for each way that the others can throw.
 part proofs/solver
 
-import ./lessons { Condition }
-import ./simplex { Bounds, Simplex, Term }
+import ./lessons { Condition, is_lesson }
+import ./linear { Bounds, Term, are_within, is_solution, row_sum, values_of, weighted_sum }
+import ./simplex { Simplex }
 
 pub type Answer = solved(columns: List<Int>) | impossible | unknown
 
@@ -48,34 +49,6 @@ pub type Solver {
   claim @widest.size == @column_count + @rows.size
   claim every lesson in @lessons { is_lesson(@rows, @widest, lesson) }
 
-pub spec fn row_sum(terms: [Term], columns: [Int]) -> Int {
-  terms.sum(term => term.factor * (columns.get(term.column) else 0))
-}
-
-pub spec fn holds(bounds: Bounds, value: Int) -> Bool { bounds.low <= value <= bounds.high }
-
-pub spec fn are_within(bounds: [Bounds], columns: [Int]) -> Bool {
-  columns.size <= bounds.size and every column, value in columns { holds(bounds[column], value) }
-}
-
-pub spec fn is_solution(rows: [List<Term>], bounds: [Bounds], columns: [Int]) -> Bool {
-  bounds.size == columns.size + rows.size
-    and are_within(bounds, columns)
-    and every row, terms in rows { holds(bounds[columns.size + row], row_sum(terms, columns)) }
-}
-
-spec fn values_of(rows: [List<Term>], columns: [Int]) -> [Int] {
-  columns + rows.map(terms => row_sum(terms, columns))
-}
-
-spec fn is_lesson(rows: [List<Term>], widest: [Bounds], conditions: [Condition]) -> Bool {
-  every columns: List<Int> {
-    if is_solution(rows, widest, columns) {
-      not lessons.all_allow(conditions, values_of(rows, columns))
-    }
-  }
-}
-
 spec fn Solver.has_problem_of(self, other: Solver) -> Bool {
   @column_count == other.column_count and @rows == other.rows and @widest == other.widest
 }
@@ -84,12 +57,6 @@ spec fn Solver.is_right(self, finding: Finding, bounds: [Bounds]) -> Bool {
   if finding is :refuted(lesson) {
     is_lesson(@rows, @widest, lesson) and lessons.all_follow(lesson, bounds)
   }
-}
-
-// The same as a row's sum, with a factor for every column.
-pub spec fn weighted_sum(factors: [Int], columns: [Int]) -> Int {
-  last = factors.last() else return 0
-  weighted_sum(factors[..factors.size - 1], columns) + last * (columns.get(factors.size - 1) else 0)
 }
 
 // Takes the widest bounds that each variable will be given, and a priority for each row.

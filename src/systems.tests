@@ -1,6 +1,6 @@
 // Small systems of rows and bounds, for the simplex method and the solver.
 import random
-import ./simplex { Bounds, Term }
+import ./linear { Bounds, Term }
 
 // Returns up to six rows with small factors of either sign.
 pub fn some_rows(edit rng: random.Rng, column_count: Size) -> List<List<Term>> {

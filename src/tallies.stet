@@ -5,10 +5,10 @@ import ./act { Act, Throw, Want }
 import ./assignment
 import ./choices { Choice, are_choices_for }
 import ./demands
+import ./linear { Bounds, Term, row_sum, weighted_sum }
 import ./routes
 import ./rules
-import ./simplex { Bounds, Term }
-import ./solver { Priority, row_sum, weighted_sum }
+import ./solver { Priority }
 import ./theorems
 
 // Only this many of the shortest durations get a tally, since an act with no limits has very many.
@@ -31,7 +31,7 @@ pub spec fn Tally.is_sound(self, act: Act, choices: [Choice]) -> Bool {
   opaque
   every throws: List<Throw> {
     if rules.is_wanted(act, throws) {
-      solver.holds(@bounds, row_sum(@terms, columns_for(choices, throws)))
+      linear.holds(@bounds, row_sum(@terms, columns_for(choices, throws)))
     }
   }
 }
