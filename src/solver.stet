@@ -3,10 +3,9 @@
 // This is branch and bound. The simplex method proposes, and each of its answers is checked in
 // exact arithmetic, so a rounding error can only cost time. Each dead end leaves a lesson, which
 // keeps one juggler's trouble from being found again for each way that the others can throw.
-part proofs/solver
-
+import ./blame
 import ./lessons { Condition, is_lesson }
-import ./linear { Bounds, Term, are_within, is_solution, row_sum, values_of, weighted_sum }
+import ./linear { Bounds, Term, is_solution }
 import ./simplex { Simplex }
 
 pub type Answer = solved(columns: List<Int>) | impossible | unknown
@@ -186,7 +185,7 @@ fn Solver.branch(edit self, edit bounds: List<Bounds>) -> Finding {
     :gave_up => return :unknown
     :out_of_bounds(weights) => {
       @dead_ends += 1
-      lesson = @lesson_from(bounds, whole_weights(weights)) else return :unknown
+      lesson = blame.lesson_from(@rows, @widest, bounds, weights) else return :unknown
 
       // Most questions end at their first dead end, and those lessons would crowd out the rest.
       if @dead_ends > 1 { @learn(lesson) }
@@ -254,65 +253,6 @@ fn Solver.learn(edit self, lesson: [Condition]) {
   }
 
   @lessons.push(lesson)
-}
-
-// Returns none if the weights don't refute the bounds after all.
-fn Solver.lesson_from(self, bounds: [Bounds], weights: [Int]) -> List<Condition>? {
-  claim if result is some(lesson) {
-    is_lesson(@rows, @widest, lesson) and lessons.all_follow(lesson, bounds)
-  }
-
-  lesson = @conditions_to_blame(bounds, weights)
-  var narrowed = copy @widest
-  for done, condition in lesson {
-    invariant narrowed.size == @widest.size and every columns: List<Int> {
-      if is_solution(@rows, @widest, columns)
-          and lessons.all_allow(lesson[..done], values_of(@rows, columns)) {
-        is_solution(@rows, narrowed, columns)
-      }
-    }
-
-    narrowed[condition.variable] = condition.narrow(narrowed[condition.variable])
-  }
-
-  if refutes(@rows, narrowed, weights) { lesson } else { none }
-}
-
-// The rows, each times its weight, less their sums, add up to 0. The bounds keep that total below
-// 0, so this widens those that matter least, for as long as it stays there, and returns the rest.
-fn Solver.conditions_to_blame(self, bounds: [Bounds], weights: [Int]) -> List<Condition> {
-  claim lessons.all_follow(result, bounds)
-
-  var factors = List.filled(@column_count, 0)
-  for row, terms in @rows {
-    if weights[row] != 0 { add_row(edit factors, terms, weights[row]) }
-  }
-
-  factors.append(weights.map(weight => -weight))
-  var narrowed = List<(i128, Condition)>()
-  for variable, factor in factors {
-    invariant every entry in narrowed { entry.1.follows_from(bounds) }
-
-    is_upper = factor > 0
-    (each, widest) = (bounds[variable], @widest[variable])
-    (value, room) = if is_upper {
-      (each.high, widest.high - each.high)
-    } else {
-      (each.low, each.low - widest.low)
-    }
-
-    if factor != 0 and room > 0 {
-      narrowed.push((i128(factor.abs()) * room, Condition { variable, is_upper, value }))
-    }
-  }
-
-  narrowed.sort_by(((rise, _)) => rise)
-  var total = greatest_sum(factors, bounds), blamed = List<Condition>()
-  for (rise, condition) in narrowed {
-    if total + rise < 0 { total += rise } else { blamed.push(condition) }
-  }
-
-  blamed.sorted_by(condition => -condition.variable)
 }
 
 // A variable that's been blamed before is likely to be near the trouble again.
@@ -388,70 +328,4 @@ fn Solver.rounded(self, bounds: [Bounds]) -> Finding {
   }
 
   :solved(columns)
-}
-
-// Any weights are safe to try, so these only have to keep the proportions.
-fn whole_weights(weights: [F64]) -> List<Int> {
-  largest = 1 << 36
-  var heaviest = 0.0
-  for weight in weights { heaviest = max(heaviest, weight.abs()) }
-
-  weights.map(
-    weight => (weight / heaviest * F64(largest)).round().to_int_clamped(-largest, largest)
-  )
-}
-
-// Adds up the rows, each times its weight. There's no solution if the rows' bounds need that total
-// to be more than the columns' bounds let it be.
-fn refutes(rows: [List<Term>], bounds: [Bounds], weights: [Int]) -> Bool {
-  require bounds.size >= rows.size
-  claim if result {
-    every columns: List<Int> { not is_solution(rows, bounds, columns) }
-  }
-
-  var factors = List.filled(bounds.size - rows.size, 0), needed: i128 = 0
-  for row, terms in rows {
-    // The rows so far hold for any solution, and so does their total.
-    invariant every columns: List<Int> {
-      if is_solution(rows, bounds, columns) { needed <= weighted_sum(factors, columns) }
-    }
-
-    weight = weights[row]
-    if weight == 0 { continue }
-    each = bounds[factors.size + row]
-    needed += i128(weight) * if weight > 0 { each.low } else { each.high }
-    add_row(edit factors, terms, weight)
-  }
-
-  greatest_sum(factors, bounds) < needed
-}
-
-fn add_row(edit factors: List<Int>, terms: [Term], weight: Int) {
-  claim factors.size == (old factors).size
-  claim every columns: List<Int> {
-    weighted_sum(factors, columns)
-      == weighted_sum(old factors, columns) + weight * row_sum(terms, columns)
-  }
-
-  for term in terms {
-    spec before = factors
-    factors[term.column] += weight * term.factor
-    proof one_factor_grows(before, factors, term.column, weight * term.factor, factors.size)
-  }
-}
-
-fn greatest_sum(factors: [Int], bounds: [Bounds]) -> i128 {
-  require factors.size <= bounds.size
-  claim every columns: List<Int> {
-    if are_within(bounds, columns) and columns.size == factors.size {
-      weighted_sum(factors, columns) <= result
-    }
-  }
-
-  var most: i128 = 0
-  for column, factor in factors {
-    most += i128(factor) * if factor > 0 { bounds[column].high } else { bounds[column].low }
-  }
-
-  most
 }

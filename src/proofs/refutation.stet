@@ -1,5 +1,5 @@
 // Why adding a row's terms to the factors adds the row's sum to their weighted sum.
-part of solver
+part of refutation
 
 proof fn one_factor_grows(before: [Int], after: [Int], at: Int, growth: Int, end: Int) {
   require 0 <= at < before.size, 0 <= end <= before.size, after.size == before.size
