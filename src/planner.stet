@@ -8,8 +8,8 @@ import ./choices { Choice, are_choices_for }
 import ./demands
 import ./linear { Bounds }
 import ./rules
-import ./solver { Solver }
-import ./tallies { Tally, columns_for }
+import ./solver { Part, Solver }
+import ./tallies { Subject, Tally, columns_for }
 
 // The solver keeps a float for each pair of rows, so this many take 200 MB.
 const max_rows = 5_000
@@ -38,9 +38,19 @@ pub fn Planner.of(act: Act) -> Planner? {
   Planner { act, solver: solver_for(all_choices, rows), choices: all_choices, tallies: rows }
 }
 
+// A juggler who doesn't pass can't affect the others, so each one's passes are a gate.
 fn solver_for(choices: [Choice], rows: [Tally]) -> Solver {
   widest = List.filled(choices.size, Bounds { low: 0, high: 1 }) + rows.map(each => each.bounds)
-  Solver.new(rows.map(each => each.terms), widest, rows.map(each => each.priority))
+  Solver.new(
+    rows.map(each => each.terms),
+    widest,
+    rows.map(each => each.subject.priority),
+    rows_where(rows, each => each.subject is :passes),
+  )
+}
+
+fn rows_where(rows: [Tally], is_such: fn(Tally) -> Bool) -> List<Size> {
+  List.filled_by(rows.size, row => Size(row)).filter(row => is_such(rows[row]))
 }
 
 // Says whether a wanted completion begins with the path. Returns none if it can't tell.
@@ -98,10 +108,18 @@ fn Planner.study_jugglers(edit self, bounds: [Bounds]) {
   claim @act == old @act
 
   if @act.period > longest_studied { return }
-  rows = List.filled_by(@tallies.size, row => Size(row))
   for juggler in 0..@act.jugglers.size {
-    @solver.study(bounds, rows.filter(row => @tallies[row].juggler == juggler))
+    @solver.study(bounds, Part {
+      rows: rows_where(@tallies, each => each.juggler == juggler),
+      gate: @row_of(juggler, :passes),
+      sum: @row_of(juggler, :thrown_laps),
+    })
   }
+}
+
+fn Planner.row_of(self, juggler: Size, subject: Subject) -> Size {
+  @tallies.find_where(each => each.juggler == juggler and each.subject == subject)
+    else panic("the revealing tallies have been added")
 }
 
 // The path rules out the other choices in its slots, and says how many laps its own ones take.

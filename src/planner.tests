@@ -45,8 +45,7 @@ test "after a look at a juggler alone, it knows at once whether they can do with
   planner.reveal_more()
   var bounds = planner.bounds_after([])
   planner.study_jugglers(bounds)
-  passes = planner.tallies.find_where(each => each.priority is :gate) else panic("no gate")
-  bounds[planner.choices.size + passes].high = 0
+  bounds[planner.choices.size + planner.row_of(0, :passes)].high = 0
 
   // Alone, the 2s and the 4s come in pairs.
   expect (planner.solver.solve(bounds, most_tries: 1) is :impossible) == (threes is 2 | 4 | 6)

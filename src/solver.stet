@@ -10,13 +10,12 @@ import ./simplex { Simplex }
 
 pub type Answer = solved(columns: List<Int>) | impossible | unknown
 
-// How much a split on a variable is likely to settle. A gate is a sum that lets part of the system
-// affect the rest, unless it's 0.
+// How much a split on a variable is likely to settle.
 pub table Priority | weight: F64 {
   column           | 1.0
   low              | 30.0
+  medium           | 100.0
   high             | 150.0
-  gate             | 100.0
 }
 
 // The bounds of a branch that's refuted keep all of its lesson's conditions.
@@ -38,7 +37,8 @@ pub type Solver {
   pub readonly column_count: Size,
   pub readonly rows: List<List<Term>>,
   pub readonly widest: List<Bounds>,  // for each variable
-  priorities: List<Priority>,
+  priorities: List<Priority>,         // for each variable
+  gates: List<Size>,                  // the variables that are gates
   simplex: Simplex,
   lessons: List<List<Condition>> = [],
   blame: List<F64>,    // for each variable, how often it's been in a lesson lately
@@ -58,8 +58,14 @@ spec fn Solver.is_right(self, finding: Finding, bounds: [Bounds]) -> Bool {
   }
 }
 
-// Takes the widest bounds that each variable will be given, and a priority for each row.
-pub fn Solver.new(rows: [List<Term>], widest: [Bounds], priorities: [Priority]) -> Solver {
+// Takes the widest bounds that each variable will be given, a priority for each row, and the rows
+// that are gates. A gate is a sum that lets part of the system affect the rest, unless it's 0.
+pub fn Solver.new(
+  rows: [List<Term>],
+  widest: [Bounds],
+  priorities: [Priority],
+  gate_rows: [Size] = [],
+) -> Solver {
   require widest.size >= rows.size and priorities.size == rows.size
 
   column_count = widest.size - rows.size
@@ -68,6 +74,7 @@ pub fn Solver.new(rows: [List<Term>], widest: [Bounds], priorities: [Priority]) 
     rows,
     widest,
     priorities: List.filled(column_count, Priority.column) + priorities,
+    gates: gate_rows.map(row => Size(column_count + row)),
     simplex: Simplex.new(column_count, rows),
     blame: List.filled(widest.size, 0.0),
   }
@@ -93,26 +100,32 @@ pub fn Solver.solve(edit self, take bounds: List<Bounds>, most_tries: Int? = non
   }
 }
 
-// Takes some of the rows, with a gate and a sum of high priority among them, and learns how low and
-// how high that sum can be while the gate is shut. With only those rows it takes a few steps, and
-// the lessons don't depend on the rest.
-pub fn Solver.study(edit self, bounds: [Bounds], own_rows: [Size]) {
+// Some of the rows, which only affect the others through a gate. The gate and the sum are among
+// them.
+pub data Part { rows: List<Size>, gate: Size, sum: Size }
+
+// Learns how low and how high the part's sum can be while its gate is shut. With only the part's
+// rows it takes a few steps, and the lessons don't depend on the rest.
+pub fn Solver.study(edit self, bounds: [Bounds], part: Part) {
   claim @column_count == old @column_count and @rows == old @rows
 
+  if not is_ajar(bounds[@column_count + part.gate]) { return }
+  (some(gate), some(sum)) = (part.rows.find(part.gate), part.rows.find(part.sum))
+    else panic("a part has its gate and its sum")
+
   variables = List.filled_by(@column_count, column => Size(column))
-    + own_rows.map(row => Size(@column_count + row))
+    + part.rows.map(row => Size(@column_count + row))
   var alone = Solver.new(
-    own_rows.map(row => @rows[row]),
+    part.rows.map(row => @rows[row]),
     variables.map(variable => @widest[variable]),
-    own_rows.map(row => @priorities[@column_count + row]),
+    part.rows.map(row => @priorities[@column_count + row]),
+    [gate],
   )
 
   var shut = variables.map(variable => bounds[variable])
-  (some(gate), some(sum)) = (alone.priorities.find(:gate), alone.priorities.find(:high)) else return
-  if not is_ajar(shut[gate]) { return }
-  shut[gate].high = 0
+  shut[@column_count + gate].high = 0
   for is_upper in [false, true] {
-    found = alone.end_of_range(shut, sum, is_upper) else continue
+    found = alone.end_of_range(shut, @column_count + sum, is_upper) else continue
     lesson =
       found.map(condition => Condition { ..condition, variable: variables[condition.variable] })
     if not @lessons.has(lesson) { @learn(lesson) }
@@ -282,15 +295,7 @@ fn Solver.variable_to_split(self) -> Size? {
 // gate, in place of whatever else kept it there.
 fn Solver.gate_to_shut(self, bounds: [Bounds]) -> Condition? {
   if not @may_split_sums() { return none }
-  var at_zero = List<Size>()
-  for variable in @column_count..bounds.size {
-    if @priorities[variable] is :gate
-        and is_ajar(bounds[variable])
-        and @simplex.values[variable] < tolerance {
-      at_zero.push(variable)
-    }
-  }
-
+  at_zero = @gates.filter(gate => is_ajar(bounds[gate]) and @simplex.values[gate] < tolerance)
   Condition {
     variable: try at_zero.max_by(variable => @urgency(variable)),
     is_upper: true,

@@ -16,7 +16,12 @@ fn has_solution(column_count: Size, rows: [List<Term>], bounds: [Bounds]) -> Boo
   false
 }
 
-fn some_priority(edit rng: random.Rng) -> Priority { Priority.all[rng.below(Priority.all.size)] }
+// Any priorities and any gates have to give the same answers.
+fn some_solver(edit rng: random.Rng, rows: [List<Term>], widest: [Bounds]) -> Solver {
+  priorities = rows.map(_ => Priority.all[rng.below(Priority.all.size)])
+  gate_rows = List.filled_by(rows.size, row => Size(row)).filter(_ => rng.chance(0.25))
+  Solver.new(rows, widest, priorities, gate_rows)
+}
 
 test "finds a solution just when there is one, as the bounds change" (seed: u32) {
   var rng = random.new(seed)
@@ -24,7 +29,7 @@ test "finds a solution just when there is one, as the bounds change" (seed: u32)
   rows = systems.some_rows(edit rng, column_count)
   widest = List.filled(column_count, Bounds { low: 0, high: 2 })
     + List.filled(rows.size, Bounds { low: -1, high: 5 })
-  var solver = Solver.new(rows, widest, rows.map(_ => some_priority(edit rng)))
+  var solver = some_solver(edit rng, rows, widest)
   for _ in 0..20 {
     bounds = systems.some_bounds(edit rng, column_count, rows.size)
     answer = solver.solve(bounds)
@@ -40,11 +45,7 @@ test "what it learns under some bounds never costs it a solution under others" (
   rows =
     List.filled_by(2, _ => List.filled_by(6, column => Term { column, factor: rng.between(2, 9) }))
   columns = List.filled(6, Bounds { low: 0, high: 2 })
-  var solver = Solver.new(
-    rows,
-    columns + List.filled(2, Bounds { low: 20, high: 40 }),
-    rows.map(_ => some_priority(edit rng)),
-  )
+  var solver = some_solver(edit rng, rows, columns + List.filled(2, Bounds { low: 20, high: 40 }))
   for _ in 0..20 {
     sums = List.filled_by(2, _ => rng.between(20, 40))
     var bounds = columns + sums.map(sum => Bounds { low: sum, high: sum })

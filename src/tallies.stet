@@ -14,11 +14,19 @@ import ./theorems
 // Only this many of the shortest durations get a tally, since an act with no limits has very many.
 const tallied_durations = 4
 
+// What a tally counts, where the planner has to know, and so how much a split on it would settle.
+pub table Subject | priority: Priority {
+  passes          | :medium
+  thrown_laps     | :high
+  caught_laps     | :high
+  other           | :low
+}
+
 // It has a column for each choice, which is 1 if the pattern makes that choice, and otherwise 0.
 pub data Tally {
   terms: List<Term>,
   bounds: Bounds,
-  priority: Priority = :low,
+  subject: Subject = :other,
   juggler: Size? = none,  // whose throws or catches it counts, if only one's
 }
 
@@ -184,7 +192,7 @@ pub fn revealing(act: Act, choices: [Choice]) -> List<Tally> {
   var tallies =
     durations.map(ticks => unbounded(act, choices, choice => one_if(choice.duration(act) == ticks)))
   for juggler in 0..act.jugglers.size {
-    tallies.push(Tally { ..of_passes_by(act, choices, juggler), priority: :gate, juggler })
+    tallies.push(Tally { ..of_passes_by(act, choices, juggler), subject: :passes, juggler })
     for each in of_laps_and_durations(act, choices, juggler, durations) {
       tallies.push(Tally { ..each, juggler })
     }
@@ -229,8 +237,8 @@ fn of_laps_and_durations(
     choice => one_if(choice.catcher(act) == juggler) * choice.route.fewest_laps,
   )
   var tallies: List<Tally> = [
-    Tally { ..thrown, priority: :high },
-    Tally { ..caught, priority: :high },
+    Tally { ..thrown, subject: :thrown_laps },
+    Tally { ..caught, subject: :caught_laps },
   ]
   for ticks in durations {
     tallies.push(
