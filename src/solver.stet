@@ -21,6 +21,9 @@ pub table Priority | weight: F64 {
 // The bounds of a branch that's refuted keep all of its lesson's conditions.
 type Finding = solved(columns: List<Int>) | refuted(lesson: List<Condition>) | unknown
 
+// Whether the solver chose a split, or a lesson that it already had forced it.
+type Origin = chosen | forced
+
 const first_patience = 5
 const tolerance = 1e-5  // A value that's this near a whole number is taken for it.
 
@@ -41,9 +44,10 @@ pub type Solver {
   gates: List<Size>,                  // the variables that are gates
   simplex: Simplex,
   lessons: List<List<Condition>> = [],
-  blame: List<F64>,    // for each variable, how often it's been in a lesson lately
-  patience: Int = 0,   // how many dead ends this try may meet
-  dead_ends: Int = 0,  // how many it has met
+  blame: List<F64>,          // for each variable, how often it's been in a lesson lately
+  is_restart: Bool = false,  // whether an earlier try at this question ran out of patience
+  patience: Int = 0,         // how many dead ends this try may meet
+  dead_ends: Int = 0,        // how many it has met
 }
   claim @widest.size == @column_count + @rows.size
   claim every lesson in @lessons { is_lesson(@rows, @widest, lesson) }
@@ -168,6 +172,7 @@ fn Solver.search(edit self, edit bounds: List<Bounds>, most_tries: Int?) -> Find
   @patience = first_patience
   var tries = 0
   loop {
+    @is_restart = tries > 0
     @dead_ends = 0
     finding = @branch(edit bounds)
     tries += 1
@@ -189,7 +194,7 @@ fn Solver.branch(edit self, edit bounds: List<Bounds>) -> Finding {
   if lessons.closest(@lessons, bounds) is some(lesson) {
     last =
       lesson.first_where(condition => not condition.is_kept_by(bounds)) else return :refuted(lesson)
-    return @branch_beyond(edit bounds, last, lesson, false)
+    return @branch_beyond(edit bounds, last, lesson, :forced)
   }
 
   if @dead_ends > @patience { return :unknown }
@@ -213,7 +218,7 @@ fn Solver.branch(edit self, edit bounds: List<Bounds>) -> Finding {
 
   // If the split wasn't to blame, its other half would fail for the same reason.
   if not lesson.any(condition => split.implies(condition)) { return finding }
-  @branch_beyond(edit bounds, split, lesson, true)
+  @branch_beyond(edit bounds, split, lesson, :chosen)
 }
 
 fn Solver.branch_within(edit self, edit bounds: List<Bounds>, split: Condition) -> Finding {
@@ -227,14 +232,13 @@ fn Solver.branch_within(edit self, edit bounds: List<Bounds>, split: Condition) 
   finding
 }
 
-// Tries the other half of a split, when the lesson refutes the half that's within it. Unless the
-// split is new, a known lesson forced it, and the joined one is too easily found again to keep.
+// Tries the other half of a split, when the lesson refutes the half that's within it.
 fn Solver.branch_beyond(
   edit self,
   edit bounds: List<Bounds>,
   split: Condition,
   lesson: [Condition],
-  is_new: Bool,
+  origin: Origin,
 ) -> Finding {
   proved require is_lesson(@rows, @widest, lesson)
   proved require every condition in lesson {
@@ -249,7 +253,9 @@ fn Solver.branch_beyond(
   :refuted(other) = finding else return finding
   if not other.any(condition => rest.implies(condition)) { return finding }
   both = lessons.joined(split, lesson, other)
-  if is_new { @learn(both) }
+
+  // What a known lesson forced is too easily found again to keep.
+  if origin is :chosen { @learn(both) }
   :refuted(both)
 }
 
@@ -274,7 +280,7 @@ fn Solver.urgency(self, variable: Size) -> F64 {
 }
 
 // Splitting columns is the quick way to a solution, but splitting a sum rules out much more.
-fn Solver.may_split_sums(self) -> Bool { @patience > first_patience }
+fn Solver.may_split_sums(self) -> Bool { @is_restart }
 
 // Returns a variable that isn't a whole number yet.
 fn Solver.variable_to_split(self) -> Size? {
