@@ -3,20 +3,14 @@
 // This is branch and bound. The simplex method proposes, and each of its answers is checked in
 // exact arithmetic, so a rounding error can only cost time. Each dead end leaves a lesson, which
 // keeps one juggler's trouble from being found again for each way that the others can throw.
+part solver/splits, solver/study
+
 import ./blame
 import ./lessons { Condition, is_lesson }
 import ./linear { Bounds, Term, is_solution }
 import ./simplex { Simplex }
 
 pub type Answer = solved(columns: List<Int>) | impossible | unknown
-
-// How much a split on a variable is likely to settle.
-pub table Priority | weight: F64 {
-  column           | 1.0
-  low              | 30.0
-  medium           | 100.0
-  high             | 150.0
-}
 
 // The bounds of a branch that's refuted keep all of its lesson's conditions.
 type Finding = solved(columns: List<Int>) | refuted(lesson: List<Condition>) | unknown
@@ -25,11 +19,6 @@ type Finding = solved(columns: List<Int>) | refuted(lesson: List<Condition>) | u
 type Origin = chosen | forced
 
 const first_patience = 5
-const tolerance = 1e-5  // A value that's this near a whole number is taken for it.
-
-// Studying a part only saves time, so it mustn't take long.
-const steps_of_study = 4
-const tries_of_study = 10
 
 // Every branch looks through the lessons, so only the shorter ones are kept.
 const max_lessons = 2_000
@@ -102,65 +91,6 @@ pub fn Solver.solve(edit self, take bounds: List<Bounds>, most_tries: Int? = non
     :refuted(_) => :impossible
     :unknown => :unknown
   }
-}
-
-// Some of the rows, which only affect the others through a gate. The gate and the sum are among
-// them.
-pub data Part { rows: List<Size>, gate: Size, sum: Size }
-
-// Learns how low and how high the part's sum can be while its gate is shut. With only the part's
-// rows it takes a few steps, and the lessons don't depend on the rest.
-pub fn Solver.study(edit self, bounds: [Bounds], part: Part) {
-  claim @column_count == old @column_count and @rows == old @rows
-
-  if not is_ajar(bounds[@column_count + part.gate]) { return }
-  (some(gate), some(sum)) = (part.rows.find(part.gate), part.rows.find(part.sum))
-    else panic("a part has its gate and its sum")
-
-  variables = List.filled_by(@column_count, column => Size(column))
-    + part.rows.map(row => Size(@column_count + row))
-  var alone = Solver.new(
-    part.rows.map(row => @rows[row]),
-    variables.map(variable => @widest[variable]),
-    part.rows.map(row => @priorities[@column_count + row]),
-    [gate],
-  )
-
-  var shut = variables.map(variable => bounds[variable])
-  shut[@column_count + gate].high = 0
-  for is_upper in [false, true] {
-    found = alone.end_of_range(shut, @column_count + sum, is_upper) else continue
-    lesson =
-      found.map(condition => Condition { ..condition, variable: variables[condition.variable] })
-    if not @lessons.has(lesson) { @learn(lesson) }
-  }
-}
-
-// Holds the variable to less, or to more, than each solution has, until there's a lesson.
-fn Solver.end_of_range(
-  edit self,
-  take bounds: List<Bounds>,
-  variable: Size,
-  is_upper: Bool,
-) -> List<Condition>? {
-  claim @has_problem_of(old self)
-  claim if result is some(lesson) { is_lesson(@rows, @widest, lesson) }
-
-  for _ in 0..steps_of_study {
-    match @search(edit bounds, tries_of_study) {
-      :solved(_) => {}
-      :refuted(lesson) => return lesson
-      :unknown => break
-    }
-
-    whole = bounds[variable]
-    value = try @simplex.values[variable].round().to_int(whole.low, whole.high)
-    bounds[variable] =
-      Condition { variable, is_upper: not is_upper, value }.opposite().narrow(whole)
-    if bounds[variable].low > bounds[variable].high { break }
-  }
-
-  none
 }
 
 // A poor first split can double all the work below it, so a long search starts over, with more
@@ -272,56 +202,6 @@ fn Solver.learn(edit self, lesson: [Condition]) {
   }
 
   @lessons.push(lesson)
-}
-
-// A variable that's been blamed before is likely to be near the trouble again.
-fn Solver.urgency(self, variable: Size) -> F64 {
-  @priorities[variable].weight * (@blame[variable] + 0.01)
-}
-
-// Splitting columns is the quick way to a solution, but splitting a sum rules out much more.
-fn Solver.may_split_sums(self) -> Bool { @is_restart }
-
-// Returns a variable that isn't a whole number yet.
-fn Solver.variable_to_split(self) -> Size? {
-  var best: Size? = none, best_score = 0.0
-  for variable in @simplex.basis {
-    value = @simplex.values[variable]
-    fraction = (value - value.round()).abs()
-    is_sum = variable >= @column_count
-    if fraction < tolerance or (is_sum and not @may_split_sums()) { continue }
-    score = fraction * @urgency(variable)
-    if score > best_score { (best, best_score) = (variable, score) }
-  }
-
-  best
-}
-
-// Returns a condition that holds a gate at 0, where it happens to be. The lessons then name the
-// gate, in place of whatever else kept it there.
-fn Solver.gate_to_shut(self, bounds: [Bounds]) -> Condition? {
-  if not @may_split_sums() { return none }
-  at_zero = @gates.filter(gate => is_ajar(bounds[gate]) and @simplex.values[gate] < tolerance)
-  Condition {
-    variable: try at_zero.max_by(variable => @urgency(variable)),
-    is_upper: true,
-    value: 0,
-  }
-}
-
-// Says whether a gate could be either shut or open.
-fn is_ajar(bounds: Bounds) -> Bool { bounds.low == 0 and bounds.high > 0 }
-
-// Most columns end up at 0, so raising one settles much more than lowering it.
-fn Solver.half_to_try(self, variable: Size, whole: Bounds) -> Condition? {
-  value = @simplex.values[variable]
-  lower = Condition {
-    variable,
-    is_upper: true,
-    value: try value.floor().to_int(whole.low, whole.high - 1),
-  }
-
-  if variable < @column_count or value - value.floor() > 0.5 { lower.opposite() } else { lower }
 }
 
 fn Solver.rounded(self, bounds: [Bounds]) -> Finding {
