@@ -8,7 +8,7 @@ import ./choices { Choice, are_choices_for }
 import ./demands
 import ./linear { Bounds }
 import ./rules
-import ./solver { Part, Solver }
+import ./solver { Answer, Part, Solver }
 import ./tallies { Subject, Tally, columns_for }
 
 // The solver keeps a float for each pair of rows, so this many take 200 MB.
@@ -61,44 +61,65 @@ pub fn Planner.can_finish(edit self, path: [Throw]) -> Bool? {
   }
 
   loop {
-    bounds = @bounds_after(path)
-    var answer = @solver.solve(bounds, most_tries: 1)
-    if answer is :unknown {
-      if not @is_revealing {
-        @reveal_more()
-        continue
-      }
-
-      @study_jugglers(bounds)
-      answer = @solver.solve(bounds)
-    }
-
-    columns = match answer {
+    columns = match @solve(path) {
       :solved(found) => found
       :impossible => return false
       :unknown => return none
     }
 
-    if not @act.demands.any(demand => demand.goal is :together) { return true }
-    var throws = List<Throw>()
-    for column, choice in @choices {
-      if columns[column] == 1 { throws.push(choice.shortest_throw()) }
-    }
-
-    // There are too many splits to give each a tally, so one is added when it's needed.
-    sides = demands.unlinked_sides(@act, throws) else return true
+    // `together` has too many pairs of sides to give each a tally, so one is added when it's
+    // needed.
+    sides = @sides_to_link(columns) else return true
     if @tallies.size >= max_rows { return none }
-    @tallies.push(tallies.of_crossings(@act, @choices, sides))
-    @solver = solver_for(@choices, @tallies)
+    @add_tallies([tallies.of_crossings(@act, @choices, sides)])
   }
+}
+
+// Looks for choices that go on from the path and keep every tally. Most questions take one try, so
+// it only prepares for a hard one when that fails.
+fn Planner.solve(edit self, path: [Throw]) -> Answer {
+  claim @act == old @act
+  claim every throws: List<Throw> {
+    if rules.is_wanted(@act, throws) and path.is_prefix_of(throws) { result is not :impossible }
+  }
+
+  var answer = @solver.solve(@bounds_after(path), most_tries: 1)
+  if answer is :unknown and not @is_revealing {
+    @reveal_more()
+    answer = @solver.solve(@bounds_after(path), most_tries: 1)
+  }
+
+  if answer is not :unknown { return answer }
+  bounds = @bounds_after(path)
+  @study_jugglers(bounds)
+  @solver.solve(bounds)
+}
+
+// If the act has `together`, returns two sides that these choices leave with no pass between them.
+fn Planner.sides_to_link(self, columns: [Int]) -> List<Bool>? {
+  if not @act.demands.any(demand => demand.goal is :together) { return none }
+  var throws = List<Throw>()
+  for column, choice in @choices {
+    if columns[column] == 1 { throws.push(choice.shortest_throw()) }
+  }
+
+  demands.unlinked_sides(@act, throws)
+}
+
+// The solver's rows are fixed, so this starts a new one, with no lessons.
+fn Planner.add_tallies(edit self, take more: List<Tally>) {
+  proved require every each in more { each.is_sound(@act, @choices) }
+  claim @act == old @act
+
+  @tallies.append(more)
+  @solver = solver_for(@choices, @tallies)
 }
 
 // More rows slow every step, and most acts never need these.
 fn Planner.reveal_more(edit self) {
   claim @act == old @act
 
-  @tallies.append(tallies.revealing(@act, @choices))
-  @solver = solver_for(@choices, @tallies)
+  @add_tallies(tallies.revealing(@act, @choices))
   @is_revealing = true
 }
 
