@@ -24,7 +24,7 @@ pub type Planner {
   solver: Solver,
   is_revealing: Bool = false,  // whether it has the tallies that only a hard question needs
 }
-  claim are_choices_for(@act, @choices) and tallies.start_with_laps(@act, @choices, @tallies)
+  claim are_choices_for(@act, @choices) and tallies.include_laps(@tallies)
   claim every each in @tallies { each.is_sound(@act, @choices) }
   claim @solver.rows == @tallies.map(each => each.terms)
 
@@ -179,9 +179,12 @@ fn Planner.bounds_after(self, path: [Throw]) -> List<Bounds> {
     bounds.push(Bounds { low: 0, high })
   }
 
-  var row_bounds = @tallies.map(each => each.bounds)
-  row_bounds[0].high -= over_fewest
-  row_bounds[1].low += under_most
+  row_bounds = @tallies.map(each => match each.subject {
+    :fewest_laps => Bounds { ..each.bounds, high: each.bounds.high - over_fewest }
+    :most_laps => Bounds { ..each.bounds, low: each.bounds.low + under_most }
+    :passes | :thrown_laps | :caught_laps | :other => each.bounds
+  })
+
   prove every throws: List<Throw> {
     if rules.is_wanted(@act, throws) and path.is_prefix_of(throws) {
       every row, each in @tallies {

@@ -16,7 +16,9 @@ const tallied_durations = 4
 
 // What a tally counts, where the planner has to know, and so how much a split on it would settle.
 pub table Subject | priority: Priority {
-  passes          | :medium
+  fewest_laps     | :low  // of the whole pattern, if each choice takes the fewest that it can
+  most_laps       | :low
+  passes          | :medium  // of one juggler, as are the next two
   thrown_laps     | :high
   caught_laps     | :high
   other           | :low
@@ -34,10 +36,10 @@ pub spec fn columns_for(choices: [Choice], throws: [Throw]) -> [Int] {
   choices.map(choice => if choice.is_made_by(throws) { 1 } else { 0 })
 }
 
-// Every wanted completion is within the tally's bounds.
+// The tally fits its subject, and every wanted completion is within its bounds.
 pub spec fn Tally.is_sound(self, act: Act, choices: [Choice]) -> Bool {
   opaque
-  every throws: List<Throw> {
+  @fits_subject(act, choices) and every throws: List<Throw> {
     if rules.is_wanted(act, throws) {
       linear.holds(@bounds, row_sum(@terms, columns_for(choices, throws)))
     }
@@ -48,13 +50,20 @@ pub spec fn Tally.has_factors(self, factors: [Int]) -> Bool {
   every columns: List<Int> { row_sum(@terms, columns) == weighted_sum(factors, columns) }
 }
 
-// The first two tallies are of the fewest and the most laps that the choices take.
-pub spec fn start_with_laps(act: Act, choices: [Choice], tallies: [Tally]) -> Bool {
-  tallies.size >= 2
-    and tallies[0].has_factors(choices.map(choice => Int(choice.route.fewest_laps)))
-    and tallies[1].has_factors(choices.map(choice => Int(choice.route.most_laps)))
-    and tallies[0].bounds.high == act.clubs
-    and tallies[1].bounds.low == act.clubs
+// A tally that's marked as one of the pattern's laps is one, and has the clubs as a bound.
+pub spec fn Tally.fits_subject(self, act: Act, choices: [Choice]) -> Bool {
+  match @subject {
+    :fewest_laps => @has_factors(choices.map(choice => Int(choice.route.fewest_laps)))
+      and @bounds.high == act.clubs
+    :most_laps =>
+      @has_factors(choices.map(choice => Int(choice.route.most_laps))) and @bounds.low == act.clubs
+    :passes | :thrown_laps | :caught_laps | :other => true
+  }
+}
+
+pub spec fn include_laps(tallies: [Tally]) -> Bool {
+  tallies.any(each => each.subject is :fewest_laps)
+    and tallies.any(each => each.subject is :most_laps)
 }
 
 // Returns about how many tallies the act may need, without making them.
@@ -65,7 +74,7 @@ pub fn count(act: Act) -> Int {
 // Returns the tallies that state the rules and the `want` lines.
 pub fn all(act: Act, choices: [Choice]) -> List<Tally> {
   proved require are_choices_for(act, choices)
-  claim start_with_laps(act, choices, result)
+  claim include_laps(result)
   claim every each in result { each.is_sound(act, choices) }
 
   var tallies = of_laps(act, choices)
@@ -120,7 +129,7 @@ fn one_if(condition: Bool) -> Int {
 
 fn of_laps(act: Act, choices: [Choice]) -> List<Tally> {
   proved require are_choices_for(act, choices)
-  claim start_with_laps(act, choices, result)
+  claim include_laps(result)
   claim every each in result { each.is_sound(act, choices) }
 
   fewest = choices.map(choice => Int(choice.route.fewest_laps))
@@ -135,7 +144,10 @@ fn of_laps(act: Act, choices: [Choice]) -> List<Tally> {
     if rules.is_wanted(act, throws) { laps_bracket_clubs(act, choices, throws, []) }
   }
 
-  [tally(act, choices, fewest, none, act.clubs), tally(act, choices, most, act.clubs, none)]
+  [
+    Tally { ..tally(act, choices, fewest, none, act.clubs), subject: :fewest_laps },
+    Tally { ..tally(act, choices, most, act.clubs, none), subject: :most_laps },
+  ]
 }
 
 fn of_throws_from(act: Act, choices: [Choice], slot: Size) -> Tally {
