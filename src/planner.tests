@@ -55,3 +55,11 @@ test "leaves alone an act with no demands, or with more than it has room for" {
   wants = ";want 1 self".repeat(each(0, max_rows))
   expect Planner.of(act_of("clubs 3;juggler A;throws ?{wants}")) is none
 }
+
+test "plans a troupe up to just the size that it has room for" {
+  (jugglers, most_wants) = each((1, 4_986), (6, 4_951), (40, 4_713))
+  for wants in [most_wants, most_wants + 1] {
+    text = troupe("clubs 3", alike(jugglers, 1, "max 3")) + ";want 1 self".repeat(wants)
+    expect (Planner.of(act_of(text)) is none) == (wants > most_wants)
+  }
+}
