@@ -32,10 +32,17 @@ pub type Planner {
 pub fn Planner.of(act: Act) -> Planner? {
   claim if result is some(planner) { planner.act == act }
 
-  if act.demands.is_empty() or tallies.count(act) > max_rows { return none }
+  if act.demands.is_empty() or is_too_large(act) { return none }
   all_choices = choices.all(act)
   rows = tallies.all(act, all_choices)
   Planner { act, solver: solver_for(all_choices, rows), choices: all_choices, tallies: rows }
+}
+
+// This is a cutoff, and not a count of the rows. It charges five for each juggler, who gets none
+// until a question is hard, and then up to seven. So a large troupe can go somewhat over
+// `max_rows`.
+fn is_too_large(act: Act) -> Bool {
+  2 + 2 * act.slot_count() + act.demands.size + 5 * (act.jugglers.size + 1) > max_rows
 }
 
 // A juggler who doesn't pass can't affect the others, so each one's passes are a gate.

@@ -66,11 +66,6 @@ pub spec fn include_laps(tallies: [Tally]) -> Bool {
     and tallies.any(each => each.subject is :most_laps)
 }
 
-// Returns about how many tallies the act may need, without making them.
-pub fn count(act: Act) -> Int {
-  2 + 2 * act.slot_count() + act.demands.size + (act.jugglers.size + 1) * (tallied_durations + 1)
-}
-
 // Returns the tallies that state the rules and the `want` lines.
 pub fn all(act: Act, choices: [Choice]) -> List<Tally> {
   proved require are_choices_for(act, choices)
