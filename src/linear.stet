@@ -16,6 +16,12 @@ pub spec fn are_within(bounds: [Bounds], columns: [Int]) -> Bool {
   columns.size <= bounds.size and every column, value in columns { holds(bounds[column], value) }
 }
 
+pub spec fn are_narrower(bounds: [Bounds], widest: [Bounds]) -> Bool {
+  bounds.size == widest.size and every variable, each in bounds {
+    widest[variable].low <= each.low and each.high <= widest[variable].high
+  }
+}
+
 pub spec fn is_solution(rows: [List<Term>], bounds: [Bounds], columns: [Int]) -> Bool {
   bounds.size == columns.size + rows.size
     and are_within(bounds, columns)

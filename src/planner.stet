@@ -27,6 +27,8 @@ pub type Planner {
   claim are_choices_for(@act, @choices) and tallies.include_laps(@tallies)
   claim every each in @tallies { each.is_sound(@act, @choices) }
   claim @solver.rows == @tallies.map(each => each.terms)
+  claim @solver.widest
+    == @choices.map(_ => Bounds { low: 0, high: 1 }) + @tallies.map(each => each.bounds)
 
 // Returns none if the act has no demands, or is too large to plan.
 pub fn Planner.of(act: Act) -> Planner? {
@@ -152,6 +154,7 @@ fn Planner.row_of(self, juggler: Size, subject: Subject) -> Size {
 
 // The path rules out the other choices in its slots, and says how many laps its own ones take.
 fn Planner.bounds_after(self, path: [Throw]) -> List<Bounds> {
+  claim linear.are_narrower(result, @solver.widest)
   claim every throws: List<Throw> {
     if rules.is_wanted(@act, throws) and path.is_prefix_of(throws) {
       linear.is_solution(@solver.rows, result, columns_for(@choices, throws))

@@ -41,7 +41,7 @@ pub type Solver {
   claim @widest.size == @column_count + @rows.size
   claim every lesson in @lessons { is_lesson(@rows, @widest, lesson) }
 
-spec fn Solver.has_problem_of(self, other: Solver) -> Bool {
+pub spec fn Solver.has_problem_of(self, other: Solver) -> Bool {
   @column_count == other.column_count and @rows == other.rows and @widest == other.widest
 }
 
@@ -75,11 +75,8 @@ pub fn Solver.new(
 
 // Takes bounds for each variable. It gives up after `most_tries`, if that's given.
 pub fn Solver.solve(edit self, take bounds: List<Bounds>, most_tries: Int? = none) -> Answer {
-  require bounds.size == @widest.size and every variable, each in bounds {
-    @widest[variable].low <= each.low and each.high <= @widest[variable].high
-  }
-
-  claim @column_count == old @column_count and @rows == old @rows
+  proved require linear.are_narrower(bounds, @widest)
+  claim @has_problem_of(old self)
   claim if result is :impossible {
     every columns: List<Int> { not is_solution(@rows, old bounds, columns) }
   }

@@ -12,7 +12,7 @@ pub data Part { rows: List<Size>, gate: Size, sum: Size }
 // Learns how low and how high the part's sum can be while its gate is shut. With only the part's
 // rows it takes a few steps, and the lessons don't depend on the rest.
 pub fn Solver.study(edit self, bounds: [Bounds], part: Part) {
-  claim @column_count == old @column_count and @rows == old @rows
+  claim @has_problem_of(old self)
 
   if not is_ajar(bounds[@column_count + part.gate]) { return }
   (some(gate), some(sum)) = (part.rows.find(part.gate), part.rows.find(part.sum))
