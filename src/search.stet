@@ -7,6 +7,7 @@ part proofs/search
 import ./act { Act, Throw }
 import ./demands
 import ./lookahead { Lookahead }
+import ./order { Blanks, Rank, comes_after, follows, goes_on, precedes }
 import ./planner { Planner }
 import ./rotations
 import ./routes { Route }
@@ -30,8 +31,7 @@ pub type Search {
   throws: List<Throw>,   // the choices so far, for the first slots
   is_taken: List<Bool>,  // for each slot, whether one of those lands on it
   laps_left: Int,
-  blank_ticks: Int,  // what the durations that are still to be chosen have to add up to
-  blanks_left: Int,
+  blanks: Blanks,
   dead_ends: Set<Position> = Set(),  // those that got past the lookahead
   is_finished: Bool = false,
 }
@@ -44,7 +44,7 @@ pub type Search {
   claim @laps_left == @act.clubs - rules.total_laps(@throws)
   claim @lookahead.is_for(@routes)
   claim every slot in 0..@routes.size { routes.is_complete(@act, slot, @routes[slot]) }
-  claim @blank_ticks == ticks_to_fill(@act, @throws) and @blanks_left == blanks_after(@act, @throws)
+  claim @blanks.are_left_by(@act, @throws)
   claim every slot in 0..@routes.size {
     (if @is_taken[slot] {
       any throw in @throws { throw.landing == slot }
@@ -80,14 +80,6 @@ pub fn Search.new(act: Act) -> Search {
   claim result.act == act
   claim every throws: List<Throw> { result.is_pending(throws) == rules.is_wanted(act, throws) }
 
-  var blank_ticks = act.clubs * act.lap_ticks(), blanks_left = 0
-  for slot in 0..act.slot_count() {
-    invariant blank_ticks == act.clubs * rules.lap_ticks(act) - fixed_ticks(act, slot)
-    invariant blanks_left == blanks_before(act, slot)
-
-    if act.wish(slot).duration is some(fixed) { blank_ticks -= fixed } else { blanks_left += 1 }
-  }
-
   open_routes = routes.all(act)
   Search {
     act,
@@ -97,8 +89,7 @@ pub fn Search.new(act: Act) -> Search {
     throws: [],
     is_taken: List.filled(act.slot_count(), false),
     laps_left: act.clubs,
-    blank_ticks,
-    blanks_left,
+    blanks: Blanks.of(act),
   }
 }
 
@@ -179,7 +170,7 @@ pub fn Search.next(edit self) -> List<Throw>? {
       if is_full and demands.are_met(@act, @throws) {
         proof theorems.every_slot_is_fed(@act, @throws)
         proof theorems.durations_add_up(@act, @throws)
-        proof full_path_is_listed_once(@act, @throws)
+        proof order.full_path_is_listed_once(@act, @throws)
         return @throws
       }
 
@@ -188,7 +179,7 @@ pub fn Search.next(edit self) -> List<Throw>? {
       // If these throws had led to a completion, it would have been returned by now. With demands,
       // that may be the fault of the throws themselves, and not of the position that they leave.
       if @throws.size > kept and @act.demands.is_empty() {
-        proof prefix_is_not_passed(@act, @throws)
+        proof order.prefix_is_not_passed(@act, @throws)
         @remember_dead_end()
       }
 
@@ -209,7 +200,7 @@ pub fn Search.is_repeat(self, throws: [Throw]) -> Bool {
   claim result == @is_at_repeat(throws)
 
   proof rotations.unmoved(@act, throws)
-  aims = @aims()
+  aims = order.aims(@act, throws)
   for beats in 1..@act.period {
     invariant every tried in 0..beats {
       every other: List<Throw> {
@@ -218,48 +209,9 @@ pub fn Search.is_repeat(self, throws: [Throw]) -> Bool {
     }
 
     other = rotations.started_later(@act, throws, beats) else continue
-    if is_listed_before(@act, other, throws, aims) {
+    if order.is_listed_before(@act, other, throws, aims) {
       prove @returned_earlier(other) and rules.is_same_pattern(@act, throws, other)
       return true
-    }
-  }
-
-  false
-}
-
-// Returns the aim that each of the throws so far was chosen by.
-fn Search.aims(self) -> List<Int> {
-  claim are_aims(@act, @throws, result)
-
-  var aims = List.filled(@throws.size, 0), blank_ticks = @blank_ticks, blanks_left = @blanks_left
-  for slot, throw in reverse @throws {
-    invariant blank_ticks == ticks_to_fill(@act, @throws[..slot])
-    invariant blanks_left == blanks_after(@act, @throws[..slot])
-
-    if @act.wish(slot).duration is none {
-      blank_ticks += @act.duration(slot, throw)
-      blanks_left += 1
-    }
-
-    spec path = @throws[..slot]
-    prove blank_ticks == ticks_to_fill(@act, path)
-    prove blanks_left == blanks_after(@act, path)
-    aims[slot] = aim_for(blank_ticks, blanks_left)
-    prove aims[slot] == aim_after(@act, path)
-  }
-
-  aims
-}
-
-// The aims are those of `throws`, which `other` shares up to the first slot where they differ.
-fn is_listed_before(act: Act, other: [Throw], throws: [Throw], aims: [Int]) -> Bool {
-  proved require other.size == throws.size and are_aims(act, throws, aims)
-  claim result == (other != throws and not comes_after(act, throws, other))
-
-  for slot, throw in throws {
-    if other[slot] != throw {
-      proof first_difference_decides(act, throws, other, slot)
-      return rank(act, slot, other[slot], aims[slot]) < rank(act, slot, throw, aims[slot])
     }
   }
 
@@ -336,10 +288,7 @@ fn Search.choose(edit self, throw: Throw) {
   @is_taken[throw.landing] = true
   @lookahead.choose(slot, throw.landing)
   @laps_left -= throw.laps
-  if @act.wish(slot).duration is none {
-    @blank_ticks -= @act.duration(slot, throw)
-    @blanks_left -= 1
-  }
+  @blanks.fill(@act, slot, throw)
 }
 
 // Undoes the latest choice, and returns it.
@@ -356,36 +305,11 @@ fn Search.take_back(edit self) -> Throw? {
   @is_taken[throw.landing] = false
   @lookahead.take_back(slot, throw.landing)
   @laps_left += throw.laps
-  if @act.wish(slot).duration is none {
-    @blank_ticks += @act.duration(slot, throw)
-    @blanks_left += 1
-  }
-
+  @blanks.reopen(@act, slot, throw)
   throw
 }
 
-// Orders a slot's throws, with no ties: nearest to the aim, then lower, then a self before a pass.
-// The aim, and distances from it, are in half ticks.
-type Rank = (Int, Int, Bool, Int)
-
-fn rank(act: Act, slot: Size, throw: Throw, aim: Int) -> Rank {
-  claim result.0 == distance_from(act, slot, throw, aim)
-    and result.1 == rules.duration(act, slot, throw)
-  claim result.2 == is_a_pass(act, slot, throw) and result.3 == throw.landing
-
-  duration = act.duration(slot, throw)
-  is_pass = act.juggler_of(throw.landing) != act.juggler_of(slot)
-  ((2 * duration - aim).abs(), duration, is_pass, throw.landing)
-}
-
-// Rounded up to a half tick, the average ranks whole ticks just as it would if it were exact, since
-// a tie goes to the shorter throw.
-fn aim_for(blank_ticks: Int, blanks_left: Int) -> Int {
-  if blanks_left > 0 { (2 * blank_ticks).ceil_div(blanks_left) } else { 0 }
-}
-
-// Returns the next slot's best throw of those that rank after the rejected one. Aiming at the
-// average of what's left keeps the first completions even, with no towering throw at the end.
+// Returns the next slot's best throw of those that rank after the rejected one.
 fn Search.choice_after(self, rejected: Throw?) -> Throw? {
   claim if result is some(throw) { @may_choose(throw) }
   claim if result is some(throw) and @throws.size + 1 == @routes.size { throw.laps == @laps_left }
@@ -399,9 +323,9 @@ fn Search.choice_after(self, rejected: Throw?) -> Throw? {
   }
 
   slot = @throws.size
-  aim = aim_for(@blank_ticks, @blanks_left)
-  prove aim == aim_after(@act, @throws)
-  floor = rejected.map(throw => rank(@act, slot, throw, aim))
+  aim = @blanks.aim()
+  prove aim == order.aim_after(@act, @throws)
+  floor = rejected.map(throw => order.rank(@act, slot, throw, aim))
   distance = if floor is some(passed) { passed.0 } else { 0 }
   owed_laps = if slot == @act.slot_count() - 1 { @laps_left } else { 0 }
   var best: (Rank, Throw)? = none
@@ -427,7 +351,7 @@ fn Search.choice_after(self, rejected: Throw?) -> Throw? {
       }
 
       throw = Throw { landing: route.landing, laps: laps.clamp(fewest_laps, most_laps) }
-      place = rank(@act, slot, throw, aim)
+      place = order.rank(@act, slot, throw, aim)
       if floor is some(passed) and place <= passed { continue }
       if best is some((leader, _)) and leader <= place { continue }
       best = (place, throw)

@@ -1,79 +1,11 @@
 // Why the search lists every completion once: it goes through them in one fixed order.
 part of search
 
-spec fn fixed_duration(act: Act, slot: Int) -> Int? {
-  wish = try act.jugglers[rules.owner(act, slot)].wishes.get(rules.beat(act, slot))
-  wish.duration.map(ticks => Int(ticks))
-}
-
-spec fn fixed_ticks(act: Act, end: Int) -> Int {
-  range_list(0, end).sum(slot => fixed_duration(act, slot) else 0)
-}
-
-spec fn blanks_before(act: Act, end: Int) -> Int {
-  range_list(0, end).count(slot => fixed_duration(act, slot) is none)
-}
-
-spec fn blanks_after(act: Act, path: [Throw]) -> Int {
-  blanks_before(act, rules.slot_count(act)) - blanks_before(act, path.size)
-}
-
-spec fn ticks_to_fill(act: Act, path: [Throw]) -> Int {
-  last = path.last()
-    else return act.clubs * rules.lap_ticks(act) - fixed_ticks(act, rules.slot_count(act))
-  slot = path.size - 1
-  ticks_to_fill(act, path[..slot])
-    - if fixed_duration(act, slot) is none { rules.duration(act, slot, last) } else { 0 }
-}
-
-// The aim depends only on the path, so it's the same each time that the search comes back to it.
-spec fn aim_after(act: Act, path: [Throw]) -> Int {
-  opaque
-  if blanks_after(act, path) > 0 {
-    (2 * ticks_to_fill(act, path)).ceil_div(blanks_after(act, path))
-  } else {
-    0
-  }
-}
-
-spec fn distance_from(act: Act, slot: Int, throw: Throw, aim: Int) -> Int {
-  max(2 * rules.duration(act, slot, throw) - aim, aim - 2 * rules.duration(act, slot, throw))
-}
-
-spec fn is_a_pass(act: Act, slot: Int, throw: Throw) -> Bool {
-  rules.owner(act, throw.landing) != rules.owner(act, slot)
-}
-
-spec fn is_rank(place: Rank, act: Act, slot: Int, throw: Throw, aim: Int) -> Bool {
-  place.0 == distance_from(act, slot, throw, aim)
-    and place.1 == rules.duration(act, slot, throw)
-    and place.2 == is_a_pass(act, slot, throw)
-    and place.3 == throw.landing
-}
-
-// Whether the search tries a before b, as the next throw after the path.
-spec fn precedes(act: Act, path: [Throw], a: Throw, b: Throw) -> Bool {
-  (slot, aim) = (path.size, aim_after(act, path))
-  if distance_from(act, slot, a, aim) != distance_from(act, slot, b, aim) {
-    distance_from(act, slot, a, aim) < distance_from(act, slot, b, aim)
-  } else if rules.duration(act, slot, a) != rules.duration(act, slot, b) {
-    rules.duration(act, slot, a) < rules.duration(act, slot, b)
-  } else if is_a_pass(act, slot, a) != is_a_pass(act, slot, b) {
-    is_a_pass(act, slot, b)
-  } else {
-    a.landing < b.landing
-  }
-}
-
-spec fn follows(act: Act, path: [Throw], rejected: Throw?, throw: Throw) -> Bool {
-  if rejected is some(passed) { precedes(act, path, passed, throw) }
-}
-
 spec fn Search.is_ranked_choice(self, rejected: Throw?, best: (Rank, Throw)?) -> Bool {
   if best is some((place, throw)) {
     @could_complete(throw)
       and follows(@act, @throws, rejected, throw)
-      and is_rank(place, @act, @throws.size, throw, aim_after(@act, @throws))
+      and order.is_rank(place, @act, @throws.size, throw, order.aim_after(@act, @throws))
   }
 }
 
@@ -109,11 +41,11 @@ proof fn candidates_suffice(
 ) {
   spec act = state.act
   spec slot = state.throws.size
-  spec aim = aim_after(act, state.throws)
+  spec aim = order.aim_after(act, state.throws)
   spec gap = rules.duration(act, slot, Throw { landing: route.landing, laps: 0 })
 
   require distance
-    == if rejected is some(passed) { distance_from(act, slot, passed, aim) } else { 0 }
+    == if rejected is some(passed) { order.distance_from(act, slot, passed, aim) } else { 0 }
   require below == (aim - distance - 2 * gap).floor_div(2 * rules.lap_ticks(act))
   require above == (aim + distance - 2 * gap).ceil_div(2 * rules.lap_ticks(act))
   require state.leads(rejected, best, clamped(route.landing, below - 1, fewest, most))
@@ -144,20 +76,6 @@ proof fn candidates_suffice(
   }
 }
 
-// At the first slot where the throws leave the path, they do so by a throw that's tried later.
-spec fn comes_after(act: Act, path: [Throw], throws: [Throw]) -> Bool {
-  last = path.last() else return false
-  earlier = path[..path.size - 1]
-  comes_after(act, earlier, throws) or goes_on(act, earlier, last, throws)
-}
-
-// The throws begin with the path, and their next one hasn't been tried.
-spec fn goes_on(act: Act, path: [Throw], rejected: Throw?, throws: [Throw]) -> Bool {
-  path.size < throws.size
-    and path.is_prefix_of(throws)
-    and follows(act, path, rejected, throws[path.size])
-}
-
 // The throws are a wanted completion that lies ahead of a search at this point.
 spec fn is_left(act: Act, path: [Throw], rejected: Throw?, throws: [Throw]) -> Bool {
   rules.is_wanted(act, throws)
@@ -185,13 +103,9 @@ proof fn choice_skips_nothing(state: Search, rejected: Throw?, choice: Throw?) {
   } by {
     if rules.is_completion(act, throws) and path.is_prefix_of(throws) {
       next_throw_could_complete(state, throws)
-      if choice is some(throw) { ranks_never_tie(act, path, throw, throws[path.size]) }
+      if choice is some(throw) { order.ranks_never_tie(act, path, throw, throws[path.size]) }
     }
   }
-}
-
-proof fn ranks_never_tie(act: Act, path: [Throw], a: Throw, b: Throw) {
-  claim a == b or precedes(act, path, a, b) or precedes(act, path, b, a)
 }
 
 proof fn next_throw_could_complete(state: Search, throws: [Throw]) {
@@ -200,24 +114,6 @@ proof fn next_throw_could_complete(state: Search, throws: [Throw]) {
   claim state.could_complete(throws[state.throws.size])
 
   theorems.completion_lands_apart(state.act, throws)
-}
-
-proof fn full_path_is_listed_once(act: Act, path: [Throw]) {
-  claim not comes_after(act, path, path)
-}
-
-spec fn are_aims(act: Act, path: [Throw], aims: [Int]) -> Bool {
-  aims.size == path.size and every slot, aim in aims { aim == aim_after(act, path[..slot]) }
-}
-
-proof fn first_difference_decides(act: Act, path: [Throw], throws: [Throw], slot: Int) {
-  require 0 <= slot < path.size <= throws.size
-  require path[..slot] == throws[..slot], path[slot] != throws[slot]
-  claim comes_after(act, path, throws) == precedes(act, path[..slot], path[slot], throws[slot])
-
-  if slot < path.size - 1 {
-    first_difference_decides(act, path[..path.size - 1], throws, slot)
-  }
 }
 
 proof fn lookahead_admits_completions(state: Search) {
@@ -250,14 +146,6 @@ proof fn open_laps_are_left(state: Search, throws: [Throw], end: Int) {
     == rules.total_laps(throws[..end]) - rules.total_laps(throws[..min(end, state.throws.size)])
 
   if end > 0 { open_laps_are_left(state, throws, end - 1) }
-}
-
-proof fn prefix_is_not_passed(act: Act, path: [Throw]) {
-  claim every throws: List<Throw> {
-    if path.is_prefix_of(throws) { not comes_after(act, path, throws) }
-  }
-
-  if path.size > 0 { prefix_is_not_passed(act, path[..path.size - 1]) }
 }
 
 // These throws, for the slots from the position on, would make a completion of any that led to it.
