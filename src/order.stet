@@ -5,6 +5,7 @@
 part proofs/order
 
 import ./act { Act, Throw }
+import ./routes { Route }
 import ./rules
 
 // The durations that are still to be chosen: how many there are, and what they have to add up to.
@@ -59,6 +60,51 @@ pub fn rank(act: Act, slot: Size, throw: Throw, aim: Int) -> Rank {
   duration = act.duration(slot, throw)
   is_pass = act.juggler_of(throw.landing) != act.juggler_of(slot)
   ((2 * duration - aim).abs(), duration, is_pass, throw.landing)
+}
+
+pub data Ranked { rank: Rank, throw: Throw }
+
+// Returns the route's first throw of those that rank after the rejected one, as the next after the
+// path. A route may have a million throws, so this doesn't go through them.
+pub fn first_on_route(
+  act: Act,
+  path: [Throw],
+  aim: Int,
+  rejected: Ranked?,
+  route: Route,
+) -> Ranked? {
+  proved require aim == aim_after(act, path) and is_ranked_after(act, path, none, rejected)
+  proved require route.fewest_laps <= route.most_laps
+
+  spec last = rejected.map(passed => passed.throw)
+  claim is_ranked_after(act, path, last, result)
+  claim if result is some(first) { route.covers(first.throw) }
+  claim every throw: Throw {
+    if route.covers(throw) { leads(act, path, last, result, throw) }
+  }
+
+  // It's one of the two just outside the rejected throw's distance, on either side of the aim.
+  slot = path.size
+  distance = if rejected is some(passed) { passed.rank.0 } else { 0 }
+  gap = act.duration(slot, Throw { landing: route.landing, laps: 0 })
+  below = (aim - distance - 2 * gap).floor_div(2 * act.lap_ticks())
+  above = (aim + distance - 2 * gap).ceil_div(2 * act.lap_ticks())
+  candidates = [below - 1, below, above, above + 1]
+  var best: Ranked? = none
+  for tried, laps in candidates {
+    invariant is_ranked_after(act, path, last, best)
+    invariant if best is some(leader) { route.covers(leader.throw) }
+    invariant every at in 0..tried { leads(act, path, last, best, clamped(route, candidates[at])) }
+
+    throw = Throw { landing: route.landing, laps: laps.clamp(route.fewest_laps, route.most_laps) }
+    place = rank(act, slot, throw, aim)
+    if rejected is some(passed) and place <= passed.rank { continue }
+    if best is some(leader) and leader.rank <= place { continue }
+    best = Ranked { rank: place, throw }
+  }
+
+  proof candidates_suffice(act, path, last, best, route, distance, below, above)
+  best
 }
 
 // Returns the aim that each of the throws was chosen by.

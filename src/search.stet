@@ -7,7 +7,7 @@ part proofs/search
 import ./act { Act, Throw }
 import ./demands
 import ./lookahead { Lookahead }
-import ./order { Blanks, Rank, comes_after, follows, goes_on, precedes }
+import ./order { Blanks, Ranked, comes_after, follows, goes_on, precedes }
 import ./planner { Planner }
 import ./rotations
 import ./routes { Route }
@@ -325,10 +325,9 @@ fn Search.choice_after(self, rejected: Throw?) -> Throw? {
   slot = @throws.size
   aim = @blanks.aim()
   prove aim == order.aim_after(@act, @throws)
-  floor = rejected.map(throw => order.rank(@act, slot, throw, aim))
-  distance = if floor is some(passed) { passed.0 } else { 0 }
+  floor = rejected.map(throw => Ranked { rank: order.rank(@act, slot, throw, aim), throw })
   owed_laps = if slot == @act.slot_count() - 1 { @laps_left } else { 0 }
-  var best: (Rank, Throw)? = none
+  var best: Ranked? = none
   for done, route in @routes[slot] {
     invariant @is_ranked_choice(rejected, best)
     invariant every seen in @routes[slot][..done] { @leads_route(rejected, best, seen) }
@@ -336,31 +335,11 @@ fn Search.choice_after(self, rejected: Throw?) -> Throw? {
     fewest_laps = max(route.fewest_laps, owed_laps)
     most_laps = min(route.most_laps, @laps_left)
     if @is_taken[route.landing] or fewest_laps > most_laps { continue }
-
-    // A route's next throw is one of the two just outside that distance, on either side of the aim.
-    gap = @act.duration(slot, Throw { landing: route.landing, laps: 0 })
-    below = (aim - distance - 2 * gap).floor_div(2 * @act.lap_ticks())
-    above = (aim + distance - 2 * gap).ceil_div(2 * @act.lap_ticks())
-    candidates = [below - 1, below, above, above + 1]
-    spec earlier = best
-    for tried, laps in candidates {
-      invariant @is_ranked_choice(rejected, best)
-      invariant if earlier is some((_, former)) { @leads(rejected, best, former) }
-      invariant every at in 0..tried {
-        @leads(rejected, best, clamped(route.landing, candidates[at], fewest_laps, most_laps))
-      }
-
-      throw = Throw { landing: route.landing, laps: laps.clamp(fewest_laps, most_laps) }
-      place = order.rank(@act, slot, throw, aim)
-      if floor is some(passed) and place <= passed { continue }
-      if best is some((leader, _)) and leader <= place { continue }
-      best = (place, throw)
-    }
-
-    proof candidates_suffice(
-      self, rejected, best, route, fewest_laps, most_laps, distance, below, above,
-    )
+    affordable = Route { ..route, fewest_laps, most_laps }
+    first = order.first_on_route(@act, @throws, aim, floor, affordable) else continue
+    if best is some(leader) and leader.rank <= first.rank { continue }
+    best = first
   }
 
-  best.map(((_, throw)) => throw)
+  best?.throw
 }

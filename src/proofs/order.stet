@@ -36,7 +36,7 @@ pub spec fn aim_after(act: Act, path: [Throw]) -> Int {
   }
 }
 
-pub spec fn distance_from(act: Act, slot: Int, throw: Throw, aim: Int) -> Int {
+spec fn distance_from(act: Act, slot: Int, throw: Throw, aim: Int) -> Int {
   max(2 * rules.duration(act, slot, throw) - aim, aim - 2 * rules.duration(act, slot, throw))
 }
 
@@ -44,7 +44,7 @@ spec fn is_a_pass(act: Act, slot: Int, throw: Throw) -> Bool {
   rules.owner(act, throw.landing) != rules.owner(act, slot)
 }
 
-pub spec fn is_rank(place: Rank, act: Act, slot: Int, throw: Throw, aim: Int) -> Bool {
+spec fn is_rank(place: Rank, act: Act, slot: Int, throw: Throw, aim: Int) -> Bool {
   place.0 == distance_from(act, slot, throw, aim)
     and place.1 == rules.duration(act, slot, throw)
     and place.2 == is_a_pass(act, slot, throw)
@@ -67,6 +67,69 @@ pub spec fn precedes(act: Act, path: [Throw], a: Throw, b: Throw) -> Bool {
 
 pub spec fn follows(act: Act, path: [Throw], rejected: Throw?, throw: Throw) -> Bool {
   if rejected is some(passed) { precedes(act, path, passed, throw) }
+}
+
+// If there's a throw, it has its true rank, and it hasn't been tried.
+pub spec fn is_ranked_after(act: Act, path: [Throw], rejected: Throw?, ranked: Ranked?) -> Bool {
+  if ranked is some(each) {
+    follows(act, path, rejected, each.throw)
+      and is_rank(each.rank, act, path.size, each.throw, aim_after(act, path))
+  }
+}
+
+// The throw has been tried already, or the best so far ranks no later.
+pub spec fn leads(act: Act, path: [Throw], rejected: Throw?, best: Ranked?, throw: Throw) -> Bool {
+  if follows(act, path, rejected, throw) {
+    best is some(leader) and not precedes(act, path, throw, leader.throw)
+  }
+}
+
+spec fn clamped(route: Route, laps: Int) -> Throw {
+  Throw { landing: route.landing, laps: max(route.fewest_laps, min(laps, route.most_laps)) }
+}
+
+// A route's throws rank later the farther they are from the aim, so whatever leads the four
+// candidates leads them all.
+proof fn candidates_suffice(
+  act: Act,
+  path: [Throw],
+  rejected: Throw?,
+  best: Ranked?,
+  route: Route,
+  distance: Int,
+  below: Int,
+  above: Int,
+) {
+  spec slot = path.size
+  spec aim = aim_after(act, path)
+  spec gap = rules.duration(act, slot, Throw { landing: route.landing, laps: 0 })
+
+  require distance
+    == if rejected is some(passed) { distance_from(act, slot, passed, aim) } else { 0 }
+  require below == (aim - distance - 2 * gap).floor_div(2 * rules.lap_ticks(act))
+  require above == (aim + distance - 2 * gap).ceil_div(2 * rules.lap_ticks(act))
+  require leads(act, path, rejected, best, clamped(route, below - 1))
+  require leads(act, path, rejected, best, clamped(route, below))
+  require leads(act, path, rejected, best, clamped(route, above))
+  require leads(act, path, rejected, best, clamped(route, above + 1))
+
+  claim every throw: Throw {
+    if route.covers(throw) { leads(act, path, rejected, best, throw) }
+  } by {
+    if route.covers(throw) and follows(act, path, rejected, throw) {
+      ticks = rules.duration(act, slot, throw)
+      lower = clamped(route, below - 1)
+      higher = clamped(route, above + 1)
+      prove throw.laps <= below or throw.laps >= above
+      prove if throw.laps < below {
+        2 * ticks <= 2 * rules.duration(act, slot, lower) < aim - distance
+      }
+
+      prove if throw.laps > above {
+        2 * ticks >= 2 * rules.duration(act, slot, higher) > aim + distance
+      }
+    }
+  }
 }
 
 // At the first slot where the throws leave the path, they do so by a throw that's tried later.

@@ -1,77 +1,15 @@
 // Why the search lists every completion once: it goes through them in one fixed order.
 part of search
 
-spec fn Search.is_ranked_choice(self, rejected: Throw?, best: (Rank, Throw)?) -> Bool {
-  if best is some((place, throw)) {
-    @could_complete(throw)
-      and follows(@act, @throws, rejected, throw)
-      and order.is_rank(place, @act, @throws.size, throw, order.aim_after(@act, @throws))
-  }
+spec fn Search.is_ranked_choice(self, rejected: Throw?, best: Ranked?) -> Bool {
+  order.is_ranked_after(@act, @throws, rejected, best)
+    and if best is some(leader) { @could_complete(leader.throw) }
 }
 
-// The throw has been tried already, or the best so far ranks no later.
-spec fn Search.leads(self, rejected: Throw?, best: (Rank, Throw)?, throw: Throw) -> Bool {
-  if follows(@act, @throws, rejected, throw) {
-    best is some((_, leader)) and not precedes(@act, @throws, throw, leader)
-  }
-}
-
-spec fn Search.leads_route(self, rejected: Throw?, best: (Rank, Throw)?, route: Route) -> Bool {
+spec fn Search.leads_route(self, rejected: Throw?, best: Ranked?, route: Route) -> Bool {
   every throw: Throw {
-    if route.covers(throw) and @could_complete(throw) { @leads(rejected, best, throw) }
-  }
-}
-
-spec fn clamped(landing: Size, laps: Int, fewest: Size, most: Size) -> Throw {
-  Throw { landing, laps: max(fewest, min(laps, most)) }
-}
-
-// A route's throws rank later the farther they are from the aim, so whatever leads the four
-// candidates leads them all.
-proof fn candidates_suffice(
-  state: Search,
-  rejected: Throw?,
-  best: (Rank, Throw)?,
-  route: Route,
-  fewest: Size,
-  most: Size,
-  distance: Int,
-  below: Int,
-  above: Int,
-) {
-  spec act = state.act
-  spec slot = state.throws.size
-  spec aim = order.aim_after(act, state.throws)
-  spec gap = rules.duration(act, slot, Throw { landing: route.landing, laps: 0 })
-
-  require distance
-    == if rejected is some(passed) { order.distance_from(act, slot, passed, aim) } else { 0 }
-  require below == (aim - distance - 2 * gap).floor_div(2 * rules.lap_ticks(act))
-  require above == (aim + distance - 2 * gap).ceil_div(2 * rules.lap_ticks(act))
-  require state.leads(rejected, best, clamped(route.landing, below - 1, fewest, most))
-  require state.leads(rejected, best, clamped(route.landing, below, fewest, most))
-  require state.leads(rejected, best, clamped(route.landing, above, fewest, most))
-  require state.leads(rejected, best, clamped(route.landing, above + 1, fewest, most))
-
-  claim every throw: Throw {
-    if throw.landing == route.landing and fewest <= throw.laps <= most {
-      state.leads(rejected, best, throw)
-    }
-  } by {
-    if throw.landing == route.landing
-        and fewest <= throw.laps <= most
-        and follows(act, state.throws, rejected, throw) {
-      ticks = rules.duration(act, slot, throw)
-      lower = clamped(route.landing, below - 1, fewest, most)
-      higher = clamped(route.landing, above + 1, fewest, most)
-      prove throw.laps <= below or throw.laps >= above
-      prove if throw.laps < below {
-        2 * ticks <= 2 * rules.duration(act, slot, lower) < aim - distance
-      }
-
-      prove if throw.laps > above {
-        2 * ticks >= 2 * rules.duration(act, slot, higher) > aim + distance
-      }
+    if route.covers(throw) and @could_complete(throw) {
+      order.leads(@act, @throws, rejected, best, throw)
     }
   }
 }
