@@ -1,14 +1,11 @@
-part proofs/main
-
 import cli
 import io
 import system
 import ./act { Act, Throw }
+import ./listing { Listing }
 import ./obstacle
 import ./report
-import ./rotations
 import ./rules
-import ./search { Search }
 import ./sheet
 
 // Fills the blanks in a passing pattern, which it reads from FILE or standard input. For example:
@@ -57,22 +54,7 @@ fn print_total(
   shown: ProofOnly<List<List<Throw>>>,
   count: Int,
 ) {
-  proved require shown.size == count and every throws in shown { rules.is_wanted(act, throws) }
-  proved require if not is_distinct {
-    shown.all_distinct(throws => throws)
-      and every throws: List<Throw> { shown.has(throws) == rules.is_wanted(act, throws) }
-  }
-
-  // Each pattern has been shown exactly once, from its highest start.
-  proved require if is_distinct {
-    every throws in shown { rules.is_highest_start(act, throws) }
-  }
-
-  proved require if is_distinct {
-    every throws: List<Throw> {
-      if rules.is_wanted(act, throws) { rules.times_shown(act, shown, throws) == 1 }
-    }
-  }
+  proved require shown.size == count and rules.is_whole_list(act, is_distinct, shown)
 
   print(
     if count == 1 {
@@ -85,40 +67,18 @@ fn print_total(
 
 fn run(options: Options) {
   act = read_act(options.file)
-  var search = Search.new(act), printed = 0
+  var listing = Listing.new(act, options.distinct), printed = 0
   spec var shown = List<List<Throw>>()
   loop {
-    invariant shown.size == printed and every each in shown { rules.is_wanted(act, each) }
+    invariant shown.size == printed and listing.is_up_to(shown)
 
-    // What's been printed is each completion that's no longer pending, once.
-    invariant if not options.distinct {
-      shown.all_distinct(each => each) and every other: List<Throw> {
-        shown.has(other) == (rules.is_wanted(act, other) and not search.is_pending(other))
-      }
-    }
-
-    // Or it's each of their patterns, once and from its highest start.
-    invariant if options.distinct {
-      every each in shown { rules.is_highest_start(act, each) }
-    }
-
-    invariant if options.distinct { shows_each_pattern_so_far(search, shown) }
-
-    spec before = search
-    found = search.next() else {
-      proof if options.distinct { every_pattern_is_shown(before, shown) }
-      break
-    }
-
-    spec listed = found
-    proof if options.distinct { each_pattern_counts_once(before, search, listed, shown) }
-    if options.distinct and search.is_repeat(found) { continue }
+    found = listing.next(proof_only(shown)) else break
     if printed == options.count and not options.all {
       print("There are more completions. To see them, use --count or --all.\n")
       return
     }
 
-    throws = if options.distinct { rotations.highest(act, found) } else { found }
+    throws = listing.start_to_show(found)
     printed += 1
     spec shown = shown + [throws]
     print("Completion {printed}\n{report.pattern(act, throws)}\n")

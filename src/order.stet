@@ -107,19 +107,19 @@ pub fn first_on_route(
   best
 }
 
-// Returns the aim that each of the throws was chosen by.
-pub fn aims(act: Act, throws: [Throw]) -> List<Int> {
-  proved require throws.size <= rules.slot_count(act)
+// Returns the aim that each of the throws was chosen by, going back from the blanks that they left.
+pub fn aims(act: Act, throws: [Throw], left: Blanks) -> List<Int> {
+  proved require throws.size <= rules.slot_count(act) and left.are_left_by(act, throws)
   claim are_aims(act, throws, result)
 
-  var found = List.filled(throws.size, 0), blanks = Blanks.of(act)
-  for slot, throw in throws {
+  var found = List.filled(throws.size, 0), blanks = left
+  for slot, throw in reverse throws {
     invariant blanks.are_left_by(act, throws[..slot])
-    invariant found.size == throws.size and are_aims(act, throws[..slot], found[..slot])
 
+    blanks.reopen(act, slot, throw)
+    prove blanks.are_left_by(act, throws[..slot])
     found[slot] = blanks.aim()
     prove found[slot] == aim_after(act, throws[..slot])
-    blanks.fill(act, slot, throw)
   }
 
   found

@@ -215,6 +215,20 @@ pub spec fn is_highest_start(act: Act, throws: [Throw]) -> Bool {
   }
 }
 
+// Each wanted completion has been shown exactly once. With `--distinct`, each of their patterns
+// has, from its highest start.
+pub spec fn is_whole_list(act: Act, is_distinct: Bool, shown: [List<Throw>]) -> Bool {
+  (every throws in shown { is_wanted(act, throws) })
+    and if is_distinct {
+      (every throws in shown { is_highest_start(act, throws) }) and every throws: List<Throw> {
+        if is_wanted(act, throws) { times_shown(act, shown, throws) == 1 }
+      }
+    } else {
+      shown.all_distinct(throws => throws)
+        and every throws: List<Throw> { shown.has(throws) == is_wanted(act, throws) }
+    }
+}
+
 // Nothing is thrown before lap 0, so a club can only be caught if it was thrown then or later.
 pub spec fn is_caught(act: Act, from: Int, throw: Throw, to: Int, lap: Int) -> Bool {
   delivers(act, from, throw, to)

@@ -9,7 +9,6 @@ import ./demands
 import ./lookahead { Lookahead }
 import ./order { Blanks, Ranked, comes_after, follows, goes_on, precedes }
 import ./planner { Planner }
-import ./rotations
 import ./routes { Route }
 import ./rules
 import ./start
@@ -31,7 +30,7 @@ pub type Search {
   throws: List<Throw>,   // the choices so far, for the first slots
   is_taken: List<Bool>,  // for each slot, whether one of those lands on it
   laps_left: Int,
-  blanks: Blanks,
+  pub readonly blanks: Blanks,
   dead_ends: Set<Position> = Set(),  // those that got past the lookahead
   is_finished: Bool = false,
 }
@@ -68,12 +67,6 @@ pub spec fn Search.has_just_returned(self, throws: [Throw]) -> Bool {
 
 pub spec fn Search.returned_earlier(self, throws: [Throw]) -> Bool {
   rules.is_wanted(@act, throws) and not @is_pending(throws) and not @has_just_returned(throws)
-}
-
-pub spec fn Search.is_at_repeat(self, throws: [Throw]) -> Bool {
-  any other: List<Throw> {
-    @returned_earlier(other) and rules.is_same_pattern(@act, throws, other)
-  }
 }
 
 pub fn Search.new(act: Act) -> Search {
@@ -191,31 +184,6 @@ pub fn Search.next(edit self) -> List<Throw>? {
 
   @is_finished = true
   none
-}
-
-// Says whether the completion that `next` just returned is an earlier one again, started on another
-// beat. The order of the search tells which came first, so none has to be remembered.
-pub fn Search.is_repeat(self, throws: [Throw]) -> Bool {
-  proved require @has_just_returned(throws) and rules.is_wanted(@act, throws)
-  claim result == @is_at_repeat(throws)
-
-  proof rotations.unmoved(@act, throws)
-  aims = order.aims(@act, throws)
-  for beats in 1..@act.period {
-    invariant every tried in 0..beats {
-      every other: List<Throw> {
-        not (@returned_earlier(other) and rules.is_rotation(@act, throws, tried, other))
-      }
-    }
-
-    other = rotations.started_later(@act, throws, beats) else continue
-    if order.is_listed_before(@act, other, throws, aims) {
-      prove @returned_earlier(other) and rules.is_same_pattern(@act, throws, other)
-      return true
-    }
-  }
-
-  false
 }
 
 fn Search.position(self) -> Position {

@@ -1,5 +1,11 @@
 // Why `--distinct` shows each pattern once.
-part of main
+part of listing
+
+spec fn is_at_repeat(search: Search, throws: [Throw]) -> Bool {
+  any other: List<Throw> {
+    search.returned_earlier(other) and rules.is_same_pattern(search.act, throws, other)
+  }
+}
 
 // The search has returned some start of this pattern.
 spec fn has_come_up(search: Search, throws: [Throw]) -> Bool {
@@ -31,7 +37,7 @@ proof fn each_pattern_counts_once(
     after.is_pending(other) == (before.is_pending(other) and other != found)
   }
 
-  claim if after.is_at_repeat(found) {
+  claim if is_at_repeat(after, found) {
     shows_each_pattern_so_far(after, shown)
   } else {
     every start: List<Throw> {
@@ -42,7 +48,7 @@ proof fn each_pattern_counts_once(
   }
 
   rotations.patterns_never_overlap(act, found)
-  prove after.is_at_repeat(found) == has_come_up(before, found)
+  prove is_at_repeat(after, found) == has_come_up(before, found)
   prove every throws: List<Throw> {
     if rules.is_same_pattern(act, throws, found) {
       has_come_up(before, throws) == has_come_up(before, found)
