@@ -88,17 +88,24 @@ pub fn Search.new(act: Act) -> Search {
 
 // Returns a throw for each slot, or none once every completion has been returned.
 pub fn Search.next(edit self) -> List<Throw>? {
-  claim @act == old @act
+  // It returns only wanted completions. Each call takes one of those that are pending, and leaves
+  // all the others pending, so none is missed or returned twice.
+  claim if result is some(throws) { rules.is_wanted(@act, throws) }
   claim if result is some(throws) {
-    throws.size == rules.slot_count(@act)
-      and (every slot in 0..throws.size { rules.keeps_wish(@act, slot, throws[slot]) })
-      and (every slot in 0..throws.size {
-        rules.is_fixed_empty_hand(@act, slot, throws[slot])
-          or rules.keeps_limits(@act, slot, throws[slot])
-      })
+    (old self).is_pending(throws) and every other: List<Throw> {
+      @is_pending(other) == ((old self).is_pending(other) and other != throws)
+    }
+  } else {
+    every other: List<Throw> { not (old self).is_pending(other) and not @is_pending(other) }
   }
 
-  // Whatever else the coach fixed, no club is thrown beyond a limit and no blank goes beyond one.
+  // Callers need these to go on from here, and `--distinct` to tell which starts came earlier.
+  claim @act == old @act
+  claim if result is some(throws) { @has_just_returned(throws) }
+
+  // The last three are about harm to the performers. They don't go by `is_completion` or its
+  // exception for empty hands, so they'd catch a slip in it. First, whatever else the coach fixed,
+  // no club is thrown beyond a limit and no blank goes beyond one.
   claim if result is some(throws) {
     every slot in 0..throws.size {
       if rules.duration(@act, slot, throws[slot]) != 0 or @act.wish(slot).duration is none {
@@ -116,25 +123,9 @@ pub fn Search.next(edit self) -> List<Throw>? {
     }
   }
 
-  claim if result is some(throws) { @has_just_returned(throws) }
-  claim if result is some(throws) { rules.is_completion(@act, throws) }
-  claim if result is some(throws) { rules.meets_demands(@act, throws) }
-  claim if result is some(throws) { rules.feeds_every_slot(@act, throws) }
-  claim if result is some(throws) {
-    rules.total_duration(@act, throws) == @act.clubs * rules.lap_ticks(@act)
-  }
-
+  // The performers start with just the clubs that the coach asked for.
   claim if result is some(throws) {
     if start.clubs(@act, throws) returns held { held.size == @act.clubs }
-  }
-
-  // Each call takes one of the pending completions, and leaves all the others pending.
-  claim if result is some(throws) {
-    (old self).is_pending(throws) and every other: List<Throw> {
-      @is_pending(other) == ((old self).is_pending(other) and other != throws)
-    }
-  } else {
-    every other: List<Throw> { not (old self).is_pending(other) and not @is_pending(other) }
   }
 
   if @throws.is_empty() and not @may_meet_demands() { @is_finished = true }
