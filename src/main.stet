@@ -70,6 +70,7 @@ fn run(options: Options) {
   var listing = Listing.new(act, options.distinct), printed = 0
   spec var shown = List<List<Throw>>()
   loop {
+    // The listing's proofs are about just what has been printed.
     invariant shown.size == printed and listing.is_up_to(shown)
 
     found = listing.next(proof_only(shown)) else break

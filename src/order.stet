@@ -93,7 +93,6 @@ pub fn first_on_route(
   var best: Ranked? = none
   for tried, laps in candidates {
     invariant is_ranked_after(act, path, last, best)
-    invariant if best is some(leader) { route.covers(leader.throw) }
     invariant every at in 0..tried { leads(act, path, last, best, clamped(route, candidates[at])) }
 
     throw = Throw { landing: route.landing, laps: laps.clamp(route.fewest_laps, route.most_laps) }

@@ -41,8 +41,7 @@ pub fn Planner.of(act: Act) -> Planner? {
 }
 
 // This is a cutoff, and not a count of the rows. It charges five for each juggler, who gets none
-// until a question is hard, and then up to seven. So a large troupe can go somewhat over
-// `max_rows`.
+// until a question is hard, and then up to seven. So a large troupe can go over `max_rows`.
 fn is_too_large(act: Act) -> Bool {
   2 + 2 * act.slot_count() + act.demands.size + 5 * (act.jugglers.size + 1) > max_rows
 }
@@ -76,8 +75,7 @@ pub fn Planner.can_finish(edit self, path: [Throw]) -> Bool? {
       :unknown => return none
     }
 
-    // `together` has too many pairs of sides to give each a tally, so one is added when it's
-    // needed.
+    // There are too many pairs of sides to give each a tally, so one is added when it's needed.
     sides = @sides_to_link(columns) else return true
     if @tallies.size >= max_rows { return none }
     @add_tallies([tallies.of_crossings(@act, @choices, sides)])

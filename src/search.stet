@@ -27,7 +27,7 @@ pub type Search {
   routes: List<List<Route>>,
   lookahead: Lookahead,
   planner: Planner?,
-  throws: List<Throw>,   // the choices so far, for the first slots
+  throws: List<Throw>,   // those chosen so far, for the first slots
   is_taken: List<Bool>,  // for each slot, whether one of those lands on it
   laps_left: Int,
   pub readonly blanks: Blanks,
@@ -88,9 +88,11 @@ pub fn Search.new(act: Act) -> Search {
 
 // Returns a throw for each slot, or none once every completion has been returned.
 pub fn Search.next(edit self) -> List<Throw>? {
-  // It returns only wanted completions. Each call takes one of those that are pending, and leaves
-  // all the others pending, so none is missed or returned twice.
+  // This is what callers rely on most, so it's stated outright, though the next claim implies it.
   claim if result is some(throws) { rules.is_wanted(@act, throws) }
+
+  // Each call takes one of the pending completions, and leaves all the others pending. So none is
+  // missed or returned twice.
   claim if result is some(throws) {
     (old self).is_pending(throws) and every other: List<Throw> {
       @is_pending(other) == ((old self).is_pending(other) and other != throws)
@@ -152,8 +154,7 @@ pub fn Search.next(edit self) -> List<Throw>? {
       @choose(throw)
       is_full = @throws.size == @act.slot_count()
       if is_full and demands.are_met(@act, @throws) {
-        proof theorems.every_slot_is_fed(@act, @throws)
-        proof theorems.durations_add_up(@act, @throws)
+        proof full_path_completes(self)
         proof order.full_path_is_listed_once(@act, @throws)
         return @throws
       }

@@ -50,7 +50,7 @@ pub spec fn Tally.has_factors(self, factors: [Int]) -> Bool {
   every columns: List<Int> { row_sum(@terms, columns) == weighted_sum(factors, columns) }
 }
 
-// A tally that's marked as one of the pattern's laps is one, and has the clubs as a bound.
+// A tally that says it counts the pattern's laps does count them, and has the clubs as a bound.
 pub spec fn Tally.fits_subject(self, act: Act, choices: [Choice]) -> Bool {
   match @subject {
     :fewest_laps => @has_factors(choices.map(choice => Int(choice.route.fewest_laps)))

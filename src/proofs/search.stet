@@ -54,6 +54,14 @@ proof fn next_throw_could_complete(state: Search, throws: [Throw]) {
   theorems.completion_lands_apart(state.act, throws)
 }
 
+proof fn full_path_completes(state: Search) {
+  require state.throws.size == state.routes.size, state.laps_left == 0
+  claim rules.is_completion(state.act, state.throws)
+
+  theorems.every_slot_is_fed(state.act, state.throws)
+  theorems.durations_add_up(state.act, state.throws)
+}
+
 proof fn lookahead_admits_completions(state: Search) {
   claim every throws: List<Throw> {
     if rules.is_completion(state.act, throws) and state.throws.is_prefix_of(throws) {
@@ -127,7 +135,6 @@ proof fn completion_finishes(state: Search, position: Position, throws: [Throw])
   claim finishes(state.act, position, throws[position.slot..])
 
   theorems.completion_lands_apart(state.act, throws)
-  prove throws == state.throws + throws[position.slot..]
 }
 
 proof fn stuck_is_dead_end(state: Search, position: Position) {
